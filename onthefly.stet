@@ -1,0 +1,3 @@
+// An on-the-fly garbage collector for simulated tasks.
+
+pub module
