@@ -1,0 +1,111 @@
+// The objects that tasks share, and their marks. This module knows nothing of tasks or phases.
+//
+// An object is white until it's marked, gray while it waits to have its fields traced, and then
+// black. The meaning of the two marks is swapped for each cycle, so no pass has to clear them.
+
+// Where an object is stored. A slot is used again once its object has been freed.
+pub type Slot = u32
+
+// What an empty variable or field holds. This slot has no object and always counts as marked, so
+// marking needs no test for it.
+pub const empty: Slot = 0
+
+pub type FieldCount = Int where 1 <= it <= 0xffff_ffff
+pub type Mark = vacant | even | odd
+
+pub type ObjectHeap {
+  pub readonly capacity: u32,
+  pub readonly field_count: FieldCount,
+  // The mark of the objects that the latest cycle has found.
+  pub readonly live_mark: Mark = :even,
+  pub readonly marks: List<Mark> = [:even],
+  // Every slot's fields, one slot after another.
+  pub readonly fields: List<Slot>,
+  // Each object is numbered as it's allocated, to tell it from others that have used its slot.
+  pub readonly numbers: List<Int> = [0],
+  pub readonly allocation_count: Int = 0,
+  pub readonly vacant_slots: List<Slot> = [],
+  pub readonly gray: List<Slot> = [],
+  // The fields that are left of the object that's being traced, as positions in `fields`.
+  pub readonly trace_at: Size = 0,
+  pub readonly trace_end: Size = 0,
+}
+
+pub fn ObjectHeap.new(capacity: u32, field_count: FieldCount) -> ObjectHeap {
+  ObjectHeap { capacity, field_count, fields: List.filled(field_count, empty) }
+}
+
+// The highest slot that has ever been used.
+pub fn ObjectHeap.last_slot(self) -> Slot { Slot(@marks.size - 1) }
+
+pub fn ObjectHeap.object_count(self) -> Int { Int(@last_slot()) - @vacant_slots.size }
+
+// Makes an object whose fields are empty, or returns none if the heap is full.
+pub fn ObjectHeap.allocate(edit self, mark: Mark) -> Slot? {
+  slot = @vacant_slots.pop() else { try @add_slot() }
+  @allocation_count += 1
+  @marks[slot] = mark
+  @numbers[slot] = @allocation_count
+  first = @first_field(slot)
+  @fields[first..first + @field_count].fill(empty)
+  slot
+}
+
+fn ObjectHeap.add_slot(edit self) -> Slot? {
+  if @last_slot() == @capacity { return none }
+  @marks.push(:vacant)
+  @numbers.push(0)
+  @fields.grow_by(@field_count, empty)
+  @last_slot()
+}
+
+fn ObjectHeap.first_field(self, slot: Slot) -> Size { Int(slot) * @field_count }
+
+pub fn ObjectHeap.load(self, slot: Slot, field: Size) -> Slot {
+  require @marks[slot] != :vacant
+
+  @fields[@first_field(slot) + field]
+}
+
+pub fn ObjectHeap.store(edit self, slot: Slot, field: Size, target: Slot) {
+  require @marks[slot] != :vacant
+
+  @fields[@first_field(slot) + field] = target
+}
+
+// Turns every object white.
+pub fn ObjectHeap.unmark_all(edit self) {
+  require @gray.is_empty()
+
+  @live_mark = if @live_mark == :even { :odd } else { :even }
+  @marks[empty] = @live_mark
+}
+
+// Turns a white object gray, and leaves any other as it is.
+pub fn ObjectHeap.mark(edit self, slot: Slot) {
+  if @marks[slot] == @live_mark { return }
+  if @marks[slot] == :vacant { panic("a freed object was reachable") }
+  @marks[slot] = @live_mark
+  @gray.push(slot)
+}
+
+// Marks what one field of a gray object refers to. Returns false if nothing was left to trace.
+pub fn ObjectHeap.trace_field(edit self) -> Bool {
+  if @trace_at == @trace_end {
+    slot = @gray.pop() else return false
+    @trace_at = @first_field(slot)
+    @trace_end = @trace_at + @field_count
+  }
+
+  @mark(@fields[@trace_at])
+  @trace_at += 1
+  true
+}
+
+// Frees a slot's object if it's white, and returns whether it did.
+pub fn ObjectHeap.sweep(edit self, slot: Slot) -> Bool {
+  if @marks[slot] == @live_mark or @marks[slot] == :vacant { return false }
+  @marks[slot] = :vacant
+  @vacant_slots.push(slot)
+  true
+}
