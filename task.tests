@@ -1,0 +1,64 @@
+import ./phase { Phase }
+
+// Returns a heap of three white objects, of which the first refers to the second, and a task in
+// the given phase whose variables hold the first and the third.
+fn white_world(phase: Phase) -> (ObjectHeap, Task) {
+  var heap = ObjectHeap(3, 1)
+  for _ in 0..3 { _ = heap.allocate(:even) }
+  heap.store(1, 0, 2)
+  heap.unmark_all()
+  (heap, Task { variables: [1, 3], notice: Notice { phase, birth_mark: :even } })
+}
+
+// Overwrites object 2 with object 3, and returns the steps that took and the objects it marked.
+fn write_in(phase: Phase) -> (Int, List<Slot>) {
+  var (heap, task) = white_world(phase)
+  task.begin(:store(object: 0, field: 0, from: 1), edit heap)
+  var steps = 1
+  while task.status() == :writing {
+    expect heap.load(1, 0) == 2
+    task.step(edit heap)
+    steps += 1
+  }
+
+  expect heap.load(1, 0) == 3
+  (steps, heap.gray)
+}
+
+test write_in {
+  :quiet     => (1, [])
+  :recording => (4, [2, 3])
+  :settling  => (4, [2, 3])
+  :marking   => (4, [2, 3])
+  :tracing   => (3, [2])
+}
+
+test "operations on variables mark nothing" {
+  var (heap, task) = white_world(each(Phase.all))
+  task.begin(:load(into: 1, object: 0, field: 0), edit heap)
+  expect task.variables == [1, 2]
+  task.begin(:assign(into: 0, from: 1), edit heap)
+  task.begin(:clear(1), edit heap)
+  expect task.variables == [2, empty] and heap.gray == []
+}
+
+test "a bad operation is refused, and changes nothing" {
+  var (heap, task) = white_world(:marking)
+  task.begin(:clear(1), edit heap)
+  expect task.begin(:allocate(2), edit heap) fails :no_such_variable(2)
+  expect task.begin(:allocate(0), edit heap) fails :heap_full
+  expect task.begin(:assign(0, -1), edit heap) fails :no_such_variable(-1)
+  expect task.begin(:clear(2), edit heap) fails :no_such_variable(2)
+  expect task.begin(:load(0, 1, 0), edit heap) fails :empty_variable(1)
+  expect task.begin(:load(0, 0, 1), edit heap) fails :no_such_field(1)
+  expect task.begin(:store(0, -1, 0), edit heap) fails :no_such_field(-1)
+  expect task.begin(:store(0, 0, 2), edit heap) fails :no_such_variable(2)
+  expect task.variables == [1, empty] and task.status() == :ready
+  expect heap.load(1, 0) == 2 and heap.gray == []
+}
+
+test "a task can't begin an operation in the middle of a write" {
+  var (heap, task) = white_world(:tracing)
+  task.begin(:store(0, 0, 1), edit heap)
+  expect task.begin(:clear(0), edit heap) fails :not_ready(:writing)
+}
