@@ -1,5 +1,9 @@
 // One simulated task. Each of its steps reads or writes at most one field, or marks one object, so
 // the collector and the other tasks can run between any two of those.
+//
+// A task looks for a new notice only at a safe point, which follows each operation. So it never
+// answers in the middle of a write, and it runs an operation between any two answers, however
+// quickly the collector posts them.
 
 import ./heap { ObjectHeap, Slot, empty }
 import ./phase { Notice }
@@ -12,7 +16,7 @@ pub type Operation =
   | load(into: Int, object: Int, field: Int)
   | store(object: Int, field: Int, from: Int)
 
-pub type Status = ready | writing
+pub type Status = ready | writing | answering
 
 pub type Refusal =
   | not_ready(Status)
@@ -41,12 +45,18 @@ pub type Activity =
   | marking_overwritten(write: Write, overwritten: Slot)
   | marking_target(Write)
   | storing(Write)
+  | answering
 
 pub type Task {
   pub readonly variables: List<Slot>,
   // The last notice that the task acknowledged.
   pub readonly notice: Notice,
   pub readonly activity: Activity = :ready,
+  // How many of its variables have been marked for the answer that it owes.
+  pub readonly marked_count: Size = 0,
+  // How many of its own steps it has spent on that answer, and the most that it has spent on any.
+  interruption: Size = 0,
+  pub readonly longest_interruption: Size = 0,
 }
 
 pub fn Task.new(variable_count: Size, notice: Notice) -> Task {
@@ -57,6 +67,7 @@ pub fn Task.status(self) -> Status {
   match @activity {
     :ready => :ready
     :marking_overwritten(_, _) | :marking_target(_) | :storing(_) => :writing
+    :answering => :answering
   }
 }
 
@@ -64,10 +75,23 @@ pub fn Task.get(self, variable: Int) -> Slot {
   @variables.get(variable) else fail Refusal.no_such_variable(variable)
 }
 
+pub fn Task.owes_answer(self, posted: Notice) -> Bool { @notice.phase != posted.phase }
+
 // Takes an operation's first step. Only a recorded write has more.
-pub fn Task.begin(edit self, operation: Operation, edit heap: ObjectHeap) {
+pub fn Task.begin(edit self, operation: Operation, posted: Notice, edit heap: ObjectHeap) {
   if @activity is not :ready { fail Refusal.not_ready(@status()) }
 
+  // Without this safe point, a task that kept retrying on a full heap would never answer, and so
+  // nothing would ever be freed for it.
+  @perform(operation, edit heap) catch refusal {
+    @reach_safe_point(posted)
+    fail refusal
+  }
+
+  if @activity is :ready { @reach_safe_point(posted) }
+}
+
+fn Task.perform(edit self, operation: Operation, edit heap: ObjectHeap) {
   match operation {
     :allocate(into) => {
       _ = @get(into)
@@ -93,10 +117,11 @@ pub fn Task.begin(edit self, operation: Operation, edit heap: ObjectHeap) {
   }
 }
 
-// Takes the next step of whatever the task is in the middle of.
-pub fn Task.step(edit self, edit heap: ObjectHeap) {
+// Takes the next step of whatever the task is in the middle of. A ready task only looks for a
+// new notice.
+pub fn Task.step(edit self, posted: Notice, edit heap: ObjectHeap) {
   match @activity {
-    :ready => {}
+    :ready => @reach_safe_point(posted)
     :marking_overwritten(write, overwritten) => {
       heap.mark(overwritten)
       @activity = if @is_strict() { :marking_target(write) } else { :storing(write) }
@@ -107,8 +132,30 @@ pub fn Task.step(edit self, edit heap: ObjectHeap) {
     }
     :storing(write) => {
       heap.store(write.object, write.field, write.target)
-      @activity = :ready
+      @reach_safe_point(posted)
     }
+    :answering => {
+      @interruption += 1
+      @longest_interruption = max(@longest_interruption, @interruption)
+      @work_on_answer(posted, edit heap)
+      if not @owes_answer(posted) { @activity = :ready }
+    }
+  }
+}
+
+fn Task.reach_safe_point(edit self, posted: Notice) {
+  @activity = if @owes_answer(posted) { :answering } else { :ready }
+}
+
+// Marks one variable if the notice asks for that and any are left, and otherwise answers.
+fn Task.work_on_answer(edit self, posted: Notice, edit heap: ObjectHeap) {
+  if posted.phase == :marking and @marked_count < @variables.size {
+    heap.mark(@variables[@marked_count])
+    @marked_count += 1
+  } else {
+    @notice = posted
+    @marked_count = 0
+    @interruption = 0
   }
 }
 
