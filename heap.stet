@@ -13,6 +13,16 @@ pub const empty: Slot = 0
 pub type FieldCount = Int where 1 <= it <= 0xffff_ffff
 pub type Mark = vacant | even | odd
 
+// Names an object, without keeping it alive. Objects are numbered from 1 as they're allocated, and
+// a number is never used again.
+pub type Object { slot: Slot, pub readonly number: Int }
+
+pub Object is Equal
+
+pub Object is Shown {
+  fn text(self) -> Text { "object {@number}" }
+}
+
 pub type ObjectHeap {
   pub readonly capacity: u32,
   pub readonly field_count: FieldCount,
@@ -21,7 +31,6 @@ pub type ObjectHeap {
   pub readonly marks: List<Mark> = [:even],
   // Every slot's fields, one slot after another.
   pub readonly fields: List<Slot>,
-  // Each object is numbered as it's allocated, to tell it from others that have used its slot.
   pub readonly numbers: List<Int> = [0],
   pub readonly allocation_count: Int = 0,
   pub readonly vacant_slots: List<Slot> = [],
@@ -39,6 +48,13 @@ pub fn ObjectHeap.new(capacity: u32, field_count: FieldCount) -> ObjectHeap {
 pub fn ObjectHeap.last_slot(self) -> Slot { Slot(@marks.size - 1) }
 
 pub fn ObjectHeap.object_count(self) -> Int { Int(@last_slot()) - @vacant_slots.size }
+
+// The object that's in a slot, or was there last.
+pub fn ObjectHeap.object_at(self, slot: Slot) -> Object { Object { slot, number: @numbers[slot] } }
+
+pub fn ObjectHeap.is_freed(self, object: Object) -> Bool {
+  @marks[object.slot] == :vacant or @numbers[object.slot] != object.number
+}
 
 // Makes an object whose fields are empty, or returns none if the heap is full.
 pub fn ObjectHeap.allocate(edit self, mark: Mark) -> Slot? {

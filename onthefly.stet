@@ -1,3 +1,113 @@
-// An on-the-fly garbage collector for simulated tasks.
+// An on-the-fly garbage collector for simulated tasks. It changes phase through a separate
+// handshake with each task, so there is never a moment when all of them are stopped.
+//
+// Nothing runs by itself: the caller chooses who takes each step. A TaskId or an Object means
+// something only to the Runtime that it came from.
 
 pub module
+
+import ./collector { Collector }
+import ./heap { ObjectHeap, empty }
+import ./phase { Notice }
+import ./roster { Roster }
+import ./task
+
+pub type Barrier = phase.Barrier
+
+pub type CollectorStep = collector.CollectorStep
+pub type FieldCount = heap.FieldCount
+pub type Object = heap.Object
+pub type Operation = task.Operation
+pub type Phase = phase.Phase
+pub type Refusal = task.Refusal
+pub type Status = task.Status
+pub type TaskId = roster.TaskId
+
+pub type Runtime { heap: ObjectHeap, roster: Roster, collector: Collector }
+
+// Makes a runtime with no tasks. Its heap grows as it's used, up to `capacity` objects, each of
+// which has `field_count` fields.
+pub fn Runtime.new(capacity: u32, field_count: FieldCount) -> Runtime {
+  objects = ObjectHeap(capacity, field_count)
+  notice = Notice { phase: :quiet, birth_mark: objects.live_mark }
+  Runtime { heap: objects, roster: Roster(notice), collector: Collector() }
+}
+
+// Starts a task whose variables are all empty.
+pub fn Runtime.start(edit self, variable_count: Size) -> TaskId { @roster.start(variable_count) }
+
+// Has a ready task take the first step of an operation. Afterward it may have a write to finish or
+// a handshake to answer, and `step` takes those steps. An operation that's refused changes no
+// variable or object, but the task still notices a handshake.
+pub fn Runtime.begin(edit self, id: TaskId, operation: Operation) fails Refusal {
+  @roster.begin(id, operation, edit @heap)
+}
+
+// Has a task take one step of its write or its answer. A ready task only looks for a handshake.
+pub fn Runtime.step(edit self, id: TaskId) { @roster.step(id, edit @heap) }
+
+// Steps a task until it has finished any write and answered any handshake that's posted.
+pub fn Runtime.catch_up(edit self, id: TaskId) {
+  @step(id)
+  @finish(id)
+}
+
+// Has a task do a whole operation with nothing in between, and leaves it ready for another. It
+// first finishes whatever it was in the middle of.
+pub fn Runtime.run(edit self, id: TaskId, operation: Operation) fails Refusal {
+  @finish(id)
+  @begin(id, operation) catch refusal {
+    @finish(id)
+    fail refusal
+  }
+
+  @finish(id)
+}
+
+fn Runtime.finish(edit self, id: TaskId) {
+  while @status(id) is :writing | :answering { @step(id) }
+}
+
+// Has the collector take one step. If it's resting, that begins a cycle.
+pub fn Runtime.step_collector(edit self) -> CollectorStep {
+  @collector.step(edit @roster, edit @heap)
+}
+
+// Steps the collector until it finishes a cycle or has to wait. Returns the task that it's waiting
+// for, or none if it finished.
+pub fn Runtime.run_collector(edit self) -> TaskId? {
+  loop {
+    match @step_collector() {
+      :waiting_for(id) => return id
+      :finished => return none
+      else => {}
+    }
+  }
+}
+
+pub fn Runtime.status(self, id: TaskId) -> Status { @roster.task(id).status() }
+
+// The most steps that a task has spent on any one handshake. It's never more than one for each of
+// the task's variables, and one to answer.
+pub fn Runtime.longest_interruption(self, id: TaskId) -> Size {
+  @roster.task(id).longest_interruption
+}
+
+// The last phase that a task acknowledged, which decides how it writes.
+pub fn Runtime.phase_of(self, id: TaskId) -> Phase { @roster.task(id).notice.phase }
+
+pub fn Runtime.posted_phase(self) -> Phase { @roster.posted.phase }
+
+// Whether a cycle has begun and not yet finished.
+pub fn Runtime.is_collecting(self) -> Bool { @collector.is_collecting }
+
+// The object that one of a task's variables holds, if any.
+pub fn Runtime.object_in(self, id: TaskId, variable: Int) -> Object? fails Refusal {
+  slot = @roster.task(id).get(variable)
+  if slot == empty { none } else { @heap.object_at(slot) }
+}
+
+pub fn Runtime.is_freed(self, object: Object) -> Bool { @heap.is_freed(object) }
+
+// How many objects have been allocated and not freed.
+pub fn Runtime.object_count(self) -> Int { @heap.object_count() }

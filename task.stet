@@ -172,7 +172,7 @@ fn Task.object_in(self, variable: Int) -> Slot {
   slot
 }
 
-pub fn checked_field(heap: ObjectHeap, field: Int) -> u32 {
+fn checked_field(heap: ObjectHeap, field: Int) -> u32 {
   if not 0 <= field < heap.field_count { fail Refusal.no_such_field(field) }
   u32(field)
 }

@@ -1,0 +1,71 @@
+// The collector. It posts a phase, waits for every task's answer, does that phase's work, and then
+// posts the next.
+
+import ./heap { Object, ObjectHeap, Slot }
+import ./phase { Notice, Phase, next_phase }
+import ./roster { Roster, TaskId }
+
+// What one step of the collector did.
+pub type CollectorStep =
+  | posted(Phase)
+  // The task has to take steps of its own before the collector can go on.
+  | waiting_for(TaskId)
+  // The task owes no answer.
+  | checked(TaskId)
+  | traced
+  // It swept a slot that held no garbage.
+  | passed_over
+  | freed(Object)
+  // The cycle is over, and the next step begins another.
+  | finished
+
+pub type Collector {
+  pub readonly is_collecting: Bool = false,
+  // The sweep works down from this slot, so that the lowest slots are the first to be reused.
+  pub readonly last_unswept: Slot = 0,
+}
+
+pub fn Collector.new() -> Collector { Collector {} }
+
+pub fn Collector.step(edit self, edit roster: Roster, edit heap: ObjectHeap) -> CollectorStep {
+  if not roster.have_all_answered() {
+    (id, check) = roster.check_next()
+    return match check {
+      :answered => :checked(id)
+      :awaited => :waiting_for(id)
+    }
+  }
+
+  var birth_mark = roster.posted.birth_mark
+  match roster.posted.phase {
+    :quiet if @is_collecting => return @sweep_next(edit heap)
+    :quiet => {
+      @is_collecting = true
+      heap.unmark_all()
+    }
+    :recording | :marking => {}
+    // Nothing looks at a task's variables twice, so once they're marked its objects are born black.
+    :settling => birth_mark = heap.live_mark
+    :tracing => {
+      if heap.trace_field() { return :traced }
+
+      // All that's reachable is black now, so even a write that's under way can't mark any more.
+      @last_unswept = heap.last_slot()
+    }
+  }
+
+  phase = next_phase(roster.posted.phase)
+  roster.post(Notice { phase, birth_mark })
+  :posted(phase)
+}
+
+fn Collector.sweep_next(edit self, edit heap: ObjectHeap) -> CollectorStep {
+  slot = @last_unswept
+  if slot == 0 {
+    @is_collecting = false
+    return :finished
+  }
+
+  @last_unswept -= 1
+  if heap.sweep(slot) { :freed(heap.object_at(slot)) } else { :passed_over }
+}

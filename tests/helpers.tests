@@ -1,0 +1,22 @@
+import onthefly { Object, Phase, Runtime, TaskId }
+
+pub fn allocate(edit runtime: Runtime, id: TaskId, variable: Int) -> Object {
+  runtime.run(id, :allocate(variable))
+  runtime.object_in(id, variable) else panic("it was just allocated")
+}
+
+// Runs the collector to the end of a cycle, and lets each task run only when it's waited for.
+pub fn collect(edit runtime: Runtime) {
+  while runtime.run_collector() is some(awaited) { runtime.catch_up(awaited) }
+}
+
+// Does the same, but stops as soon as a phase is posted, before any task has seen it.
+pub fn advance_to(edit runtime: Runtime, phase: Phase) {
+  loop {
+    match runtime.step_collector() {
+      :posted(posted) if posted == phase => return
+      :waiting_for(awaited) => runtime.catch_up(awaited)
+      else => {}
+    }
+  }
+}
