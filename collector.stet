@@ -10,6 +10,8 @@ pub type CollectorStep =
   | posted(Phase)
   // The task has to take steps of its own before the collector can go on.
   | waiting_for(TaskId)
+  // It marked a variable of a sleeping task, or answered for it.
+  | helped(TaskId)
   // The task owes no answer.
   | checked(TaskId)
   | traced
@@ -29,10 +31,11 @@ pub fn Collector.new() -> Collector { Collector {} }
 
 pub fn Collector.step(edit self, edit roster: Roster, edit heap: ObjectHeap) -> CollectorStep {
   if not roster.have_all_answered() {
-    (id, check) = roster.check_next()
+    (id, check) = roster.check_next(edit heap)
     return match check {
       :answered => :checked(id)
       :awaited => :waiting_for(id)
+      :helped => :helped(id)
     }
   }
 

@@ -36,6 +36,25 @@ pub fn Runtime.new(capacity: u32, field_count: FieldCount) -> Runtime {
 // Starts a task whose variables are all empty.
 pub fn Runtime.start(edit self, variable_count: Size) -> TaskId { @roster.start(variable_count) }
 
+// Has a ready task start another, and pass it the object in its variable `argument`. The new task
+// finds that in its variable 0, and this is how tasks come to share objects.
+pub fn Runtime.spawn(edit self, parent: TaskId, argument: Int, variable_count: Size) -> TaskId
+    fails Refusal {
+  require variable_count >= 1
+
+  @roster.spawn(parent, argument, variable_count, edit @heap)
+}
+
+// Puts a ready task to sleep. It keeps its objects, and the collector answers for it.
+pub fn Runtime.sleep(edit self, id: TaskId) fails Refusal { @roster.sleep(id) }
+
+// Wakes a sleeping task, at once. If it owes an answer, it gives that before any operation.
+pub fn Runtime.wake(edit self, id: TaskId) fails Refusal { @roster.wake(id) }
+
+// Ends a task, whatever it's doing, and drops its variables and any unfinished write. Its longest
+// interruption can still be read.
+pub fn Runtime.end(edit self, id: TaskId) { @roster.end(id) }
+
 // Has a ready task take the first step of an operation. Afterward it may have a write to finish or
 // a handshake to answer, and `step` takes those steps. An operation that's refused changes no
 // variable or object, but the task still notices a handshake.
@@ -43,7 +62,8 @@ pub fn Runtime.begin(edit self, id: TaskId, operation: Operation) fails Refusal 
   @roster.begin(id, operation, edit @heap)
 }
 
-// Has a task take one step of its write or its answer. A ready task only looks for a handshake.
+// Has a task take one step of its write or its answer. A ready task only looks for a handshake,
+// and one that's asleep or has ended does nothing.
 pub fn Runtime.step(edit self, id: TaskId) { @roster.step(id, edit @heap) }
 
 // Steps a task until it has finished any write and answered any handshake that's posted.

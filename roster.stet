@@ -14,13 +14,13 @@ pub TaskId is Shown {
 }
 
 // What the collector found when it looked at one task.
-pub type Check = answered | awaited
+pub type Check = answered | awaited | helped
 
 pub type Roster {
   pub readonly posted: Notice,
   pub readonly tasks: List<Task> = [],
-  // The tasks that take part in handshakes. The collector has yet to see an answer from the first
-  // `unchecked` of them, and it works toward the front.
+  // Every task but those that the collector has seen to have ended. It has yet to see an answer
+  // from the first `unchecked` of them, and it works toward the front.
   pub readonly members: List<TaskId> = [],
   pub readonly unchecked: Size = 0,
 }
@@ -29,11 +29,26 @@ pub fn Roster.new(posted: Notice) -> Roster { Roster { posted } }
 
 pub fn Roster.task(self, id: TaskId) -> read Task { @tasks[id.number] }
 
+pub fn Roster.start(edit self, variable_count: Size) -> TaskId {
+  @add(Task(variable_count, @posted))
+}
+
+pub fn Roster.spawn(
+  edit self,
+  parent: TaskId,
+  argument: Int,
+  variable_count: Size,
+  edit heap: ObjectHeap,
+) -> TaskId {
+  child = @tasks[parent.number].spawn(argument, variable_count, @posted, edit heap)
+  @add(child)
+}
+
 // A new task starts in the posted phase and owes no answer, so no stream of new tasks can prolong
 // a handshake.
-pub fn Roster.start(edit self, variable_count: Size) -> TaskId {
+fn Roster.add(edit self, take task: Task) -> TaskId {
   id = TaskId { number: @tasks.size }
-  @tasks.push(Task(variable_count, @posted))
+  @tasks.push(task)
   @members.push(id)
   id
 }
@@ -46,6 +61,10 @@ pub fn Roster.step(edit self, id: TaskId, edit heap: ObjectHeap) {
   @tasks[id.number].step(@posted, edit heap)
 }
 
+pub fn Roster.sleep(edit self, id: TaskId) { @tasks[id.number].sleep() }
+pub fn Roster.wake(edit self, id: TaskId) { @tasks[id.number].wake(@posted) }
+pub fn Roster.end(edit self, id: TaskId) { @tasks[id.number].end() }
+
 pub fn Roster.have_all_answered(self) -> Bool { @unchecked == 0 }
 
 // Begins a handshake. It touches no task, since each finds the notice at its next safe point.
@@ -57,11 +76,19 @@ pub fn Roster.post(edit self, notice: Notice) {
 }
 
 // Takes one of the collector's steps in a handshake.
-pub fn Roster.check_next(edit self) -> (TaskId, Check) {
+pub fn Roster.check_next(edit self, edit heap: ObjectHeap) -> (TaskId, Check) {
   require not @have_all_answered()
 
   id = @members[@unchecked - 1]
-  if @tasks[id.number].owes_answer(@posted) { return (id, :awaited) }
+  edit task = @tasks[id.number]
+  if task.owes_answer(@posted) {
+    if task.activity is not :asleep { return (id, :awaited) }
+    task.work_on_answer(@posted, edit heap)
+    return (id, :helped)
+  }
+
+  // The member that takes an ended one's place is from further back, and so needs no check.
   @unchecked -= 1
+  if task.activity is :ended { _ = @members.swap_remove(@unchecked) }
   (id, :answered)
 }

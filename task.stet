@@ -16,10 +16,11 @@ pub type Operation =
   | load(into: Int, object: Int, field: Int)
   | store(object: Int, field: Int, from: Int)
 
-pub type Status = ready | writing | answering
+pub type Status = ready | writing | answering | asleep | ended
 
 pub type Refusal =
   | not_ready(Status)
+  | not_asleep(Status)
   | no_such_variable(Int)
   | no_such_field(Int)
   | empty_variable(Int)
@@ -28,7 +29,8 @@ pub type Refusal =
 pub Refusal is Shown {
   fn text(self) -> Text {
     match self {
-      :not_ready(status) => "the task can't do that while its status is {status.name}"
+      :not_ready(status) => "the task's status is {status.name}, and not ready"
+      :not_asleep(status) => "the task's status is {status.name}, and not asleep"
       :no_such_variable(variable) => "the task has no variable {variable}"
       :no_such_field(field) => "objects have no field {field}"
       :empty_variable(variable) => "variable {variable} holds no object"
@@ -46,6 +48,8 @@ pub type Activity =
   | marking_target(Write)
   | storing(Write)
   | answering
+  | asleep
+  | ended
 
 pub type Task {
   pub readonly variables: List<Slot>,
@@ -68,6 +72,8 @@ pub fn Task.status(self) -> Status {
     :ready => :ready
     :marking_overwritten(_, _) | :marking_target(_) | :storing(_) => :writing
     :answering => :answering
+    :asleep => :asleep
+    :ended => :ended
   }
 }
 
@@ -75,7 +81,9 @@ pub fn Task.get(self, variable: Int) -> Slot {
   @variables.get(variable) else fail Refusal.no_such_variable(variable)
 }
 
-pub fn Task.owes_answer(self, posted: Notice) -> Bool { @notice.phase != posted.phase }
+pub fn Task.owes_answer(self, posted: Notice) -> Bool {
+  @activity is not :ended and @notice.phase != posted.phase
+}
 
 // Takes an operation's first step. Only a recorded write has more.
 pub fn Task.begin(edit self, operation: Operation, posted: Notice, edit heap: ObjectHeap) {
@@ -140,15 +148,62 @@ pub fn Task.step(edit self, posted: Notice, edit heap: ObjectHeap) {
       @work_on_answer(posted, edit heap)
       if not @owes_answer(posted) { @activity = :ready }
     }
+    :asleep | :ended => {}
   }
+}
+
+// Makes a task in the posted phase, whose first variable holds what one of this task's does.
+pub fn Task.spawn(
+  edit self,
+  argument: Int,
+  variable_count: Size,
+  posted: Notice,
+  edit heap: ObjectHeap,
+) -> Task {
+  require variable_count >= 1
+
+  if @activity is not :ready { fail Refusal.not_ready(@status()) }
+  @reach_safe_point(posted)
+  slot = @get(argument)
+
+  // The child may start out as having marked its variables while its parent has yet to, so this
+  // is recorded as a write would be.
+  if @is_strict() { heap.mark(slot) }
+  var child = Task(variable_count, posted)
+  child.variables[0] = slot
+  child
+}
+
+// A task can't sleep in the middle of an answer. Otherwise it could be awake whenever the collector
+// looked, and yet never answer.
+pub fn Task.sleep(edit self) {
+  if @activity is not :ready { fail Refusal.not_ready(@status()) }
+  @activity = :asleep
+}
+
+// If the collector was partway through answering for the task, the task takes over from there. It
+// doesn't wait, since the collector may be slow too.
+pub fn Task.wake(edit self, posted: Notice) {
+  if @activity is not :asleep { fail Refusal.not_asleep(@status()) }
+  @reach_safe_point(posted)
+}
+
+// Any write that's under way is dropped. It has stored nothing yet, and at worst has marked an
+// object that will now last one more cycle.
+pub fn Task.end(edit self) {
+  @activity = :ended
+  @variables = []
+  @marked_count = 0
+  @interruption = 0
 }
 
 fn Task.reach_safe_point(edit self, posted: Notice) {
   @activity = if @owes_answer(posted) { :answering } else { :ready }
 }
 
-// Marks one variable if the notice asks for that and any are left, and otherwise answers.
-fn Task.work_on_answer(edit self, posted: Notice, edit heap: ObjectHeap) {
+// Marks one variable if the notice asks for that and any are left, and otherwise answers. The
+// collector calls this for a task that's asleep.
+pub fn Task.work_on_answer(edit self, posted: Notice, edit heap: ObjectHeap) {
   if posted.phase == :marking and @marked_count < @variables.size {
     heap.mark(@variables[@marked_count])
     @marked_count += 1

@@ -1,0 +1,102 @@
+import onthefly { Phase, Runtime }
+import ./helpers { advance_to, allocate, collect }
+
+test "the collector answers for a task that falls asleep, and keeps its objects" {
+  var runtime = Runtime(capacity: 2, field_count: 1)
+  id = runtime.start(2)
+  kept = allocate(edit runtime, id, 1)
+  advance_to(edit runtime, each(Phase.all))
+  expect runtime.run_collector() == id
+  runtime.sleep(id)
+  for _ in 0..3 { expect runtime.run_collector() is none }
+  expect not runtime.is_freed(kept)
+
+  runtime.wake(id)
+  expect runtime.status(id) == :ready and runtime.object_in(id, 1) == kept
+}
+
+test "a task that wakes while its variables are being marked does the rest itself" {
+  var runtime = Runtime(capacity: 3, field_count: 1)
+  id = runtime.start(3)
+  for variable in 0..3 { _ = allocate(edit runtime, id, variable) }
+  runtime.sleep(id)
+  advance_to(edit runtime, :marking)
+  done = each(0..=3)
+  for _ in 0..done { expect runtime.step_collector() == :helped(id) }
+
+  runtime.wake(id)
+  expect runtime.begin(id, :assign(into: 0, from: 2)) fails :not_ready(:answering)
+  runtime.catch_up(id)
+  expect runtime.longest_interruption(id) == 3 - done + 1
+  collect(edit runtime)
+  expect runtime.object_count() == 3
+}
+
+test "a task can't dodge a handshake by sleeping only while the collector isn't looking" {
+  var runtime = Runtime(capacity: 0, field_count: 1)
+  id = runtime.start(1)
+  advance_to(edit runtime, each(Phase.all))
+  runtime.sleep(id)
+  runtime.wake(id)
+  expect runtime.sleep(id) fails :not_ready(:answering)
+}
+
+test "a task that ends isn't waited for, whatever it was doing" {
+  var runtime = Runtime(capacity: 1, field_count: 1)
+  id = runtime.start(1)
+  _ = allocate(edit runtime, id, 0)
+  advance_to(edit runtime, each(Phase.all))
+  runtime.begin(id, :store(object: 0, field: 0, from: 0))
+  for _ in 0..each(0..6) { runtime.step(id) }
+  interruption = runtime.longest_interruption(id)
+
+  runtime.end(id)
+  for _ in 0..2 { expect runtime.run_collector() is none }
+  expect runtime.object_count() == 0 and runtime.longest_interruption(id) == interruption
+}
+
+test "a relay of tasks that each start the next and end can't stall a cycle, or lose its baton" {
+  var runtime = Runtime(capacity: 1, field_count: 1)
+  var runner = runtime.start(1)
+  baton = allocate(edit runtime, runner, 0)
+  var cycles = 0
+  for _ in 0..100 {
+    if runtime.step_collector() == :finished { cycles += 1 }
+    if runtime.is_collecting() and runtime.phase_of(runner) == runtime.posted_phase() { continue }
+    next = runtime.spawn(runner, argument: 0, variable_count: 1)
+    runtime.end(runner)
+    runner = next
+  }
+
+  expect cycles >= 3
+  expect runtime.object_in(runner, 0) == baton and not runtime.is_freed(baton)
+}
+
+test "a task that starts in any phase keeps what it allocates" {
+  var runtime = Runtime(capacity: 2, field_count: 1)
+  advance_to(edit runtime, each(Phase.all))
+  id = runtime.start(2)
+  for variable in 0..2 { _ = allocate(edit runtime, id, variable) }
+  runtime.run(id, :store(object: 0, field: 0, from: 1))
+  runtime.run(id, :clear(1))
+  for _ in 0..2 { collect(edit runtime) }
+  expect runtime.object_count() == 2
+}
+
+test "a task that's asleep or has ended does nothing" {
+  var runtime = Runtime(capacity: 1, field_count: 1)
+  id = runtime.start(1)
+  expect runtime.wake(id) fails :not_asleep(:ready)
+  expect runtime.spawn(id, argument: 1, variable_count: 1) fails :no_such_variable(1)
+
+  runtime.sleep(id)
+  runtime.catch_up(id)
+  expect runtime.run(id, :allocate(0)) fails :not_ready(:asleep)
+  expect runtime.spawn(id, argument: 0, variable_count: 1) fails :not_ready(:asleep)
+
+  runtime.end(id)
+  runtime.catch_up(id)
+  expect runtime.run(id, :allocate(0)) fails :not_ready(:ended)
+  expect runtime.wake(id) fails :not_asleep(:ended)
+  expect runtime.object_count() == 0
+}
