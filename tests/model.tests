@@ -1,0 +1,214 @@
+// Runs random schedules beside a plain model that never frees anything, and checks each rule of
+// NOTES.md as it goes. The model uses only the package's public calls.
+
+import onthefly { Object, Operation, Runtime, TaskId }
+import random
+
+const field_count = 2
+const capacity = 12
+
+data Write { object: Object, field: Int, target: Object? }
+
+data ModelTask {
+  id: TaskId,
+  variables: List<Object?>,
+  write: Write? = none,
+  // The steps that it has taken since it was last ready, and how many of those were to answer.
+  busy_steps: Int = 0,
+  answer_steps: Int = 0,
+  longest_interruption: Int = 0,
+}
+
+type World {
+  runtime: Runtime,
+  tasks: List<ModelTask> = [],
+  fields: Map<Object, List<Object?>> = Map(),
+  unfreed: Set<Object> = Set(),
+  garbage_at_cycle_start: List<Object> = [],
+}
+
+fn World.reachable(self) -> Set<Object> {
+  var found = Set<Object>(), pending = @tasks.flat_map(task => task.variables)
+  while pending.pop() is some(reference) {
+    if reference is some(object) and not found.has(object) {
+      found.add(object)
+      pending.extend(@fields[object])
+    }
+  }
+
+  found
+}
+
+fn World.garbage(self) -> List<Object> {
+  reachable = @reachable()
+  @unfreed.keys().filter(object => not reachable.has(object))
+}
+
+fn World.step_collector(edit self) {
+  was_collecting = @runtime.is_collecting()
+  phase = @runtime.posted_phase()
+  laggards = @tasks.map(task => task.id).filter(id => @runtime.phase_of(id) != phase)
+  step = @runtime.step_collector()
+  match step {
+    :waiting_for(id) => expect laggards.has(id) and @runtime.status(id) != :asleep
+    :helped(id) => expect laggards.has(id) and @runtime.status(id) == :asleep
+    :checked(id) => expect not laggards.has(id)
+    else => expect laggards == []
+  }
+
+  if not was_collecting { @garbage_at_cycle_start = @garbage() }
+  if step is :freed(object) {
+    expect @garbage().has(object) and @runtime.is_freed(object)
+    _ = @unfreed.swap_remove(object)
+  }
+
+  if step is :finished {
+    expect @garbage_at_cycle_start.all(object => not @unfreed.has(object))
+  }
+}
+
+fn World.step_task(edit self, at: Int) {
+  edit task = @tasks[at]
+  status = @runtime.status(task.id)
+  @runtime.step(task.id)
+  task.busy_steps += 1
+  if status == :answering { task.answer_steps += 1 }
+  task.longest_interruption = max(task.longest_interruption, task.answer_steps)
+
+  // No matter what the others do, it's ready again after three steps of a write and one answer.
+  expect task.busy_steps <= 3 + task.variables.size + 1
+  expect task.answer_steps <= task.variables.size + 1
+  if @runtime.status(task.id) == :ready {
+    task.busy_steps = 0
+    task.answer_steps = 0
+  }
+
+  @land_write(at)
+}
+
+// A write takes effect in its last step.
+fn World.land_write(edit self, at: Int) {
+  if @runtime.status(@tasks[at].id) != :writing and @tasks[at].write.take() is some(write) {
+    @fields[write.object][write.field] = write.target
+  }
+}
+
+fn World.begin(edit self, at: Int, operation: Operation) {
+  edit task = @tasks[at]
+  @runtime.begin(task.id, operation) catch refusal {
+    expect match operation {
+      :allocate(_) => refusal == :heap_full and @unfreed.size == capacity
+      :load(_, object, _) | :store(object, _, _) =>
+        refusal == :empty_variable(object) and task.variables[object] is none
+      else => false
+    }
+
+    return
+  }
+
+  match operation {
+    :allocate(into) => {
+      object = @runtime.object_in(task.id, into) else panic("nothing was allocated")
+      expect not @fields.has(object)
+      @fields[object] = List.filled(field_count, none)
+      @unfreed.add(object)
+      task.variables[into] = object
+    }
+    :assign(into, from) => task.variables[into] = task.variables[from]
+    :clear(variable) => task.variables[variable] = none
+    :load(into, object, field) => task.variables[into] = @fields[task.held(object)][field]
+    :store(object, field, from) => task.write = Write {
+      object: task.held(object),
+      field,
+      target: task.variables[from],
+    }
+  }
+
+  @land_write(at)
+}
+
+fn ModelTask.held(self, variable: Int) -> Object {
+  @variables[variable] else panic("an empty variable wasn't refused")
+}
+
+fn random_operation(edit rng: random.Rng, variable_count: Int) -> Operation {
+  (a, b, field) = (rng.below(variable_count), rng.below(variable_count), rng.below(field_count))
+  match rng.below(12) {
+    0 | 1 => :allocate(a)
+    2 => :assign(a, b)
+    3 => :clear(a)
+    4..=7 => :load(a, b, field)
+    else => :store(a, field, b)
+  }
+}
+
+fn World.move_task(edit self, at: Int, edit rng: random.Rng) {
+  id = @tasks[at].id
+  variables = copy @tasks[at].variables
+  choice = rng.below(100)
+  if choice == 0 and @tasks.size > 1 {
+    @runtime.end(id)
+    @tasks.remove(at)
+  } else if @runtime.status(id) == :asleep {
+    if choice < 30 { @runtime.wake(id) }
+  } else if @runtime.status(id) != :ready or choice < 10 {
+    @step_task(at)
+  } else if choice < 14 {
+    @runtime.sleep(id)
+  } else if choice < 19 and @tasks.size < 4 {
+    (argument, others) = (rng.below(variables.size), rng.below(4))
+    child = @runtime.spawn(id, argument, 1 + others)
+    @tasks.push(ModelTask {
+      id: child,
+      variables: [variables[argument]] + List.filled(others, none),
+    })
+  } else {
+    @begin(at, random_operation(edit rng, variables.size))
+  }
+}
+
+fn World.check_agreement(self) {
+  expect @runtime.object_count() == @unfreed.size
+  for task in @tasks {
+    expect @runtime.longest_interruption(task.id) == task.longest_interruption
+    for variable, object in task.variables {
+      expect @runtime.object_in(task.id, variable) == object
+    }
+  }
+}
+
+test "every rule holds on a random schedule" (seed: u64) {
+  var rng = random.new(seed), runtime = Runtime(capacity, field_count)
+  first = ModelTask { id: runtime.start(3), variables: List.filled(3, none) }
+  var world = World { runtime, tasks: [first] }
+
+  // Steps come in bursts, so that a task is often left partway through a write while others go on.
+  for _ in 0..600 {
+    actor = rng.below(world.tasks.size + 1)
+    for _ in 0..=rng.below(6) {
+      if actor < world.tasks.size {
+        world.move_task(actor, edit rng)
+      } else {
+        world.step_collector()
+      }
+    }
+
+    world.check_agreement()
+  }
+
+  // Once the tasks stop changing things, the rest of this cycle and one more leave no garbage.
+  for at in 0..world.tasks.size {
+    while world.runtime.status(world.tasks[at].id) is :writing | :answering { world.step_task(at) }
+    if world.runtime.status(world.tasks[at].id) == :ready {
+      world.runtime.sleep(world.tasks[at].id)
+    }
+  }
+
+  for _ in 0..2 {
+    world.step_collector()
+    while world.runtime.is_collecting() { world.step_collector() }
+  }
+
+  expect world.garbage() == []
+  expect world.reachable().all(object => not world.runtime.is_freed(object))
+}
