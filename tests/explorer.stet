@@ -1,0 +1,206 @@
+// Visits every state that a small runtime can get into, under every program and every schedule and
+// for any number of cycles, and panics at the first that breaks a rule. The races that matter here
+// need a dozen steps in one exact order, which random schedules seldom find.
+
+import ../collector { Collector }
+import ../heap { FieldCount, Mark, ObjectHeap, Slot, empty }
+import ../phase { Notice }
+import ../roster { Roster, TaskId }
+import ../task { Operation, Task, Write }
+
+// There's a task for each item of `variables`, which says how many variables it has. With
+// `has_turnover`, tasks also sleep, wake and end, and others start in their place.
+pub data Bounds { objects: u8, fields: FieldCount, variables: List<Size>, has_turnover: Bool }
+
+type Move =
+  | collect
+  | step(TaskId)
+  | begin(TaskId, Operation)
+  | sleep(TaskId)
+  | wake(TaskId)
+  | end(TaskId)
+  | start(variable_count: Size)
+  | spawn(parent: TaskId, argument: Int, variable_count: Size)
+
+type World { heap: ObjectHeap, roster: Roster, collector: Collector }
+
+// Returns how many states there were.
+pub fn explore(bounds: Bounds) -> Int {
+  var seen = Set<i128>(), frontier: List<World> = [first_world(bounds)]
+  while not frontier.is_empty() {
+    for world in replace(edit frontier, []) {
+      for move in world.moves(bounds) {
+        var next = copy world
+        next.make(move) catch :heap_full | :empty_variable(_) {}
+        if not seen.add(next.key()) { continue }
+        _ = next.count_reachable()
+        check_cycles_finish(next)
+        frontier.push(next)
+      }
+    }
+  }
+
+  seen.size
+}
+
+// The tasks begin by sharing one object.
+fn first_world(bounds: Bounds) -> World {
+  var heap = ObjectHeap(bounds.objects, bounds.fields)
+  var roster = Roster(Notice { phase: :quiet, birth_mark: heap.live_mark })
+  first = roster.start(bounds.variables[0])
+  roster.begin(first, :allocate(0), edit heap)
+  for count in bounds.variables[1..] { _ = roster.spawn(first, 0, count, edit heap) }
+  World { heap, roster, collector: Collector() }
+}
+
+fn World.moves(self, bounds: Bounds) -> List<Move> {
+  var moves: List<Move> = [:collect], vacancies = copy bounds.variables
+  for id in @roster.members {
+    if vacancies.find(@roster.task(id).variables.size) is some(at) { vacancies.remove(at) }
+  }
+
+  // An ended task keeps its place until the collector has seen it go, or there'd be no last state.
+  if @roster.members.size == bounds.variables.size { vacancies.clear() }
+  for count in vacancies { moves.push(:start(count)) }
+
+  for id in @roster.members {
+    task = @roster.task(id)
+    if task.status() == :ended { continue }
+    if bounds.has_turnover { moves.push(:end(id)) }
+    moves.push(if task.status() == :asleep { :wake(id) } else { :step(id) })
+    if task.status() != :ready { continue }
+
+    if bounds.has_turnover { moves.push(:sleep(id)) }
+    for a in 0..task.variables.size {
+      for count in vacancies { moves.push(:spawn(id, a, count)) }
+      moves.extend([:begin(id, :allocate(a)), :begin(id, :clear(a))])
+      for b in 0..task.variables.size {
+        if a != b { moves.push(:begin(id, :assign(a, b))) }
+        for field in 0..bounds.fields {
+          moves.extend([:begin(id, :load(a, b, field)), :begin(id, :store(a, field, b))])
+        }
+      }
+    }
+  }
+
+  moves
+}
+
+fn World.make(edit self, move: Move) {
+  match move {
+    :collect => @step_collector()
+    :step(id) => @roster.step(id, edit @heap)
+    :begin(id, operation) => @roster.begin(id, operation, edit @heap)
+    :sleep(id) => @roster.sleep(id)
+    :wake(id) => @roster.wake(id)
+    :end(id) => @roster.end(id)
+    :start(count) => _ = @roster.start(count)
+    :spawn(parent, argument, count) => _ = @roster.spawn(parent, argument, count, edit @heap)
+  }
+}
+
+fn World.step_collector(edit self) {
+  phase = @roster.posted.phase
+  has_laggard = @roster.tasks.any(task => task.status() != :ended and task.notice.phase != phase)
+  step = @collector.step(edit @roster, edit @heap)
+  if has_laggard and step is not :waiting_for(_) | :helped(_) | :checked(_) {
+    panic("the collector went on before every task had answered")
+  }
+}
+
+// Panics if any of them has been freed.
+fn World.count_reachable(self) -> Int {
+  var found = List<Slot>(), pending = @roster.tasks.flat_map(task => task.variables)
+  while pending.pop() is some(slot) {
+    if slot == empty or found.has(slot) { continue }
+    if @heap.marks[slot] == :vacant { panic("a reachable object was freed") }
+    found.push(slot)
+    for field in 0..@heap.field_count { pending.push(@heap.load(slot, field)) }
+  }
+
+  found.size
+}
+
+// From any state, the collector needs nothing but a few steps from each running task to finish a
+// cycle. Two more then leave no garbage, even if a write that was under way made some.
+fn check_cycles_finish(take world: World) {
+  var cycles = 0
+  for _ in 0..1000 {
+    match world.collector.step(edit world.roster, edit world.heap) {
+      :waiting_for(id) => world.roster.step(id, edit world.heap)
+      :finished => cycles += 1
+      else => {}
+    }
+
+    if cycles == 3 {
+      if world.heap.object_count() != world.count_reachable() { panic("garbage was kept") }
+      return
+    }
+  }
+
+  panic("the collector never finished")
+}
+
+// Packs all that can affect what happens next. It leaves out ids and reports, the fields of freed
+// objects, and which of the two marks means black.
+fn World.key(self) -> i128 {
+  var key = StateKey { live_mark: @heap.live_mark }
+  key.add_notice(@roster.posted)
+  key.add(@roster.unchecked)
+  key.add(Int(@collector.is_collecting), width: 1)
+  key.add(@collector.last_unswept)
+  key.add(if @heap.trace_at == @heap.trace_end { 0 } else { @heap.trace_at }, width: 4)
+  key.add_slots(@heap.gray)
+  key.add_slots(@heap.vacant_slots)
+  key.add(@heap.last_slot())
+  for slot in 1..=@heap.last_slot() {
+    if @heap.marks[slot] == :vacant { continue }
+    key.add_mark(@heap.marks[slot])
+    for field in 0..@heap.field_count { key.add(@heap.load(slot, field)) }
+  }
+
+  for id in @roster.members { key.add_task(@roster.task(id)) }
+  key.bits
+}
+
+type StateKey { live_mark: Mark, bits: i128 = 1 }
+
+// This panics, and doesn't confuse two states, if the bounds are too large for a key.
+fn StateKey.add(edit self, part: Int, width: Int = 2) {
+  require 1 <= width <= 4, 0 <= part < 1 << width
+
+  @bits = @bits * i128(1 << width) + i128(part)
+}
+
+fn StateKey.add_mark(edit self, mark: Mark) { @add(Int(mark == @live_mark), width: 1) }
+
+fn StateKey.add_slots(edit self, slots: [Slot]) {
+  @add(slots.size)
+  for slot in slots { @add(slot) }
+}
+
+fn StateKey.add_notice(edit self, notice: Notice) {
+  @add(Int(notice.phase), width: 3)
+  @add_mark(notice.birth_mark)
+}
+
+fn StateKey.add_task(edit self, task: Task) {
+  @add(Int(task.status()), width: 3)
+  if task.status() == :ended { return }
+  @add_slots(task.variables)
+  @add_notice(task.notice)
+  @add(task.marked_count)
+  match task.activity {
+    :marking_overwritten(write, overwritten) => {
+      @add_write(0, write)
+      @add(overwritten)
+    }
+    :marking_target(write) => @add_write(1, write)
+    :storing(write) => @add_write(2, write)
+    :ready | :answering | :asleep | :ended => {}
+  }
+}
+
+fn StateKey.add_write(edit self, stage: Int, write: Write) {
+  for part in [stage, Int(write.object), Int(write.field), Int(write.target)] { @add(part) }
+}
