@@ -5,7 +5,7 @@ import onthefly { Object, Operation, Runtime, TaskId }
 import random
 
 const field_count = 2
-const capacity = 12
+const capacity = 16
 
 data Write { object: Object, field: Int, target: Object? }
 
@@ -71,7 +71,7 @@ fn World.step_task(edit self, at: Int) {
   edit task = @tasks[at]
   status = @runtime.status(task.id)
   @runtime.step(task.id)
-  task.busy_steps += 1
+  if status is :writing | :answering { task.busy_steps += 1 }
   if status == :answering { task.answer_steps += 1 }
   task.longest_interruption = max(task.longest_interruption, task.answer_steps)
 
@@ -84,6 +84,11 @@ fn World.step_task(edit self, at: Int) {
   }
 
   @land_write(at)
+}
+
+fn World.catch_up(edit self, at: Int) {
+  @step_task(at)
+  while @runtime.status(@tasks[at].id) is :writing | :answering { @step_task(at) }
 }
 
 // A write takes effect in its last step.
@@ -131,14 +136,17 @@ fn ModelTask.held(self, variable: Int) -> Object {
   @variables[variable] else panic("an empty variable wasn't refused")
 }
 
+// Tasks that soon drop what they share can't race, so variable 0 is often used and seldom changed.
 fn random_operation(edit rng: random.Rng, variable_count: Int) -> Operation {
-  (a, b, field) = (rng.below(variable_count), rng.below(variable_count), rng.below(field_count))
+  into = if rng.below(200) == 0 { 0 } else { 1 + rng.below(variable_count - 1) }
+  object = if rng.below(2) == 0 { 0 } else { rng.below(variable_count) }
+  (from, field) = (rng.below(variable_count), rng.below(field_count))
   match rng.below(12) {
-    0 | 1 => :allocate(a)
-    2 => :assign(a, b)
-    3 => :clear(a)
-    4..=7 => :load(a, b, field)
-    else => :store(a, field, b)
+    0..=2 => :allocate(into)
+    3 => :assign(into, from)
+    4 => :clear(into)
+    5..=7 => :load(into, object, field)
+    else => :store(object, field, from)
   }
 }
 
@@ -156,7 +164,8 @@ fn World.move_task(edit self, at: Int, edit rng: random.Rng) {
   } else if choice < 14 {
     @runtime.sleep(id)
   } else if choice < 19 and @tasks.size < 4 {
-    (argument, others) = (rng.below(variables.size), rng.below(4))
+    argument = if rng.below(4) == 0 { rng.below(variables.size) } else { 0 }
+    others = 1 + rng.below(2)
     child = @runtime.spawn(id, argument, 1 + others)
     @tasks.push(ModelTask {
       id: child,
@@ -181,11 +190,14 @@ test "every rule holds on a random schedule" (seed: u64) {
   var rng = random.new(seed), runtime = Runtime(capacity, field_count)
   first = ModelTask { id: runtime.start(3), variables: List.filled(3, none) }
   var world = World { runtime, tasks: [first] }
+  world.begin(0, :allocate(0))
 
   // Steps come in bursts, so that a task is often left partway through a write while others go on.
-  for _ in 0..600 {
-    actor = rng.below(world.tasks.size + 1)
-    for _ in 0..=rng.below(6) {
+  // The collector's bursts vary widely, since an object is lost only if the sweep comes soon after.
+  for _ in 0..1000 {
+    actor = rng.below(world.tasks.size + 3)
+    longest_burst = if actor < world.tasks.size { 12 } else { 1 << rng.below(7) }
+    for _ in 0..=rng.below(longest_burst) {
       if actor < world.tasks.size {
         world.move_task(actor, edit rng)
       } else {
@@ -193,12 +205,17 @@ test "every rule holds on a random schedule" (seed: u64) {
       }
     }
 
+    // Writes mark most of the heap, unless the tasks are sometimes idle for a few phases.
+    if rng.below(3) == 0 {
+      for at in 0..world.tasks.size { world.catch_up(at) }
+    }
+
     world.check_agreement()
   }
 
   // Once the tasks stop changing things, the rest of this cycle and one more leave no garbage.
   for at in 0..world.tasks.size {
-    while world.runtime.status(world.tasks[at].id) is :writing | :answering { world.step_task(at) }
+    world.catch_up(at)
     if world.runtime.status(world.tasks[at].id) == :ready {
       world.runtime.sleep(world.tasks[at].id)
     }
