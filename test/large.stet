@@ -1,0 +1,63 @@
+// Checks and times a large heap, and a large number of tasks.
+
+import onthefly { Runtime, TaskId }
+
+const object_count = 20_000_000
+const task_count = 1_000_000
+
+fn timed(what: Str, count: Int, work: fn() fails onthefly.Refusal) {
+  start = Clock.monotonic()
+  work()
+  nanoseconds = F64((Clock.monotonic() - start).micros()) * 1000.0 / F64(count)
+  Console.print("{nanoseconds.to_fixed(1)} ns for each {what}")
+}
+
+fn collect(edit runtime: Runtime) {
+  while runtime.run_collector() is some(awaited) { runtime.catch_up(awaited) }
+}
+
+// Puts a new object at the head of the list in variable 0.
+fn prepend(edit runtime: Runtime, id: TaskId) {
+  runtime.run(id, :allocate(into: 1))
+  runtime.run(id, :store(object: 1, field: 0, from: 0))
+  runtime.run(id, :assign(into: 0, from: 1))
+}
+
+fn long_list() {
+  var runtime = Runtime(capacity: object_count, field_count: 2)
+  id = runtime.start(2)
+  timed("operation, as the heap grows", 3 * object_count, () => {
+    for _ in 0..object_count { prepend(edit runtime, id) }
+  })
+
+  timed("object that's kept", object_count, () => collect(edit runtime))
+  if runtime.object_count() != object_count { panic("part of the list was freed") }
+  if runtime.longest_interruption(id) != 3 { panic("the interruption grew with the heap") }
+
+  for variable in 0..2 { runtime.run(id, :clear(variable)) }
+  timed("object that's freed", object_count, () => collect(edit runtime))
+  if runtime.object_count() != 0 { panic("garbage was kept") }
+}
+
+fn many_tasks() {
+  var runtime = Runtime(capacity: task_count, field_count: 2)
+  var ids = List<TaskId>()
+  for number in 0..task_count {
+    id = runtime.start(2)
+    prepend(edit runtime, id)
+    if number % 3 == 0 { runtime.sleep(id) }
+    if number % 4 == 0 { runtime.end(id) }
+    ids.push(id)
+  }
+
+  timed("task in a cycle", task_count, () => collect(edit runtime))
+  if runtime.object_count() != task_count / 4 * 3 { panic("the wrong objects were freed") }
+  if ids.any(id => runtime.longest_interruption(id) > 3) {
+    panic("an interruption grew with the number of tasks")
+  }
+}
+
+fn main() {
+  long_list()
+  many_tasks()
+}
