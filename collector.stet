@@ -30,6 +30,23 @@ pub type Collector {
 pub fn Collector.new() -> Collector { Collector {} }
 
 pub fn Collector.step(edit self, edit roster: Roster, edit heap: ObjectHeap) -> CollectorStep {
+  // While any task that hasn't ended is in another phase, the collector posts nothing, traces
+  // nothing and frees nothing.
+  claim if (old roster).tasks.any(
+    task => task.activity is not :ended and task.notice.phase != (old roster).posted.phase
+  ) {
+    result is :waiting_for(_) | :helped(_) | :checked(_)
+      and roster.posted == (old roster).posted
+      and heap.trace_at == (old heap).trace_at
+      and heap.vacant_slots == (old heap).vacant_slots
+  }
+
+  // It waits only for a task that's awake and has yet to answer.
+  claim if result is :waiting_for(id) {
+    roster.task(id).activity is not :asleep | :ended
+      and roster.task(id).notice.phase != roster.posted.phase
+  }
+
   if not roster.have_all_answered() {
     (id, check) = roster.check_next(edit heap)
     return match check {

@@ -24,6 +24,14 @@ pub type Roster {
   pub readonly members: List<TaskId> = [],
   pub readonly unchecked: Size = 0,
 }
+  claim @unchecked <= @members.size
+
+  // No task is left out of a handshake, or passed over while it owes an answer.
+  claim every number, task in @tasks { task.activity is :ended or @members.has(TaskId { number }) }
+
+  claim every at in @unchecked..@members.size {
+    @members[at].number < @tasks.size and not @tasks[@members[at].number].owes_answer(@posted)
+  }
 
 pub fn Roster.new(posted: Notice) -> Roster { Roster { posted } }
 
@@ -47,6 +55,8 @@ pub fn Roster.spawn(
 // A new task starts in the posted phase and owes no answer, so no stream of new tasks can prolong
 // a handshake.
 fn Roster.add(edit self, take task: Task) -> TaskId {
+  proved require task.notice == @posted
+
   id = TaskId { number: @tasks.size }
   @tasks.push(task)
   @members.push(id)

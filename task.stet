@@ -52,6 +52,8 @@ pub type Activity =
   | ended
 
 pub type Task {
+  pub readonly variable_count: Size,
+  // These are dropped when the task ends.
   pub readonly variables: List<Slot>,
   // The last notice that the task acknowledged.
   pub readonly notice: Notice,
@@ -62,9 +64,11 @@ pub type Task {
   interruption: Size = 0,
   pub readonly longest_interruption: Size = 0,
 }
+  claim @interruption <= @marked_count <= @variables.size <= @variable_count
+  claim @longest_interruption <= @variable_count + 1
 
 pub fn Task.new(variable_count: Size, notice: Notice) -> Task {
-  Task { variables: List.filled(variable_count, empty), notice }
+  Task { variable_count, variables: List.filled(variable_count, empty), notice }
 }
 
 pub fn Task.status(self) -> Status {
@@ -143,10 +147,10 @@ pub fn Task.step(edit self, posted: Notice, edit heap: ObjectHeap) {
       @reach_safe_point(posted)
     }
     :answering => {
-      @interruption += 1
-      @longest_interruption = max(@longest_interruption, @interruption)
+      steps = @interruption + 1
+      @longest_interruption = max(@longest_interruption, steps)
       @work_on_answer(posted, edit heap)
-      if not @owes_answer(posted) { @activity = :ready }
+      if @owes_answer(posted) { @interruption = steps } else { @activity = :ready }
     }
     :asleep | :ended => {}
   }

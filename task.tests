@@ -7,7 +7,7 @@ fn white_world(phase: Phase) -> (ObjectHeap, Task) {
   for _ in 0..3 { _ = heap.allocate(:even) }
   heap.store(1, 0, 2)
   heap.unmark_all()
-  (heap, Task { variables: [1, 3], notice: Notice { phase, birth_mark: :even } })
+  (heap, Task { variable_count: 2, variables: [1, 3], notice: Notice { phase, birth_mark: :even } })
 }
 
 // Overwrites object 2 with object 3, and returns the steps that took and the objects it marked.
