@@ -23,7 +23,7 @@ pub type Refusal = task.Refusal
 pub type Status = task.Status
 pub type TaskId = roster.TaskId
 
-pub type Runtime { heap: ObjectHeap, roster: Roster, collector: Collector }
+pub type Runtime { heap: ObjectHeap, internal readonly roster: Roster, collector: Collector }
 
 // Makes a runtime with no tasks. Its heap grows as it's used, up to `capacity` objects, each of
 // which has `field_count` fields.

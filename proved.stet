@@ -1,0 +1,70 @@
+// Laws about whole schedules. This file is only here for its proofs, and users can't import it.
+
+import ./onthefly { Operation, Runtime, TaskId }
+import ./task { Task }
+
+// Everything that a caller can make happen. The Runtime's other calls are loops of these.
+pub type Move =
+  | collect
+  | start(variable_count: Size)
+  | spawn(parent: TaskId, argument: Int, variable_count: Size)
+  | sleep(TaskId)
+  | wake(TaskId)
+  | end(TaskId)
+  | begin(TaskId, Operation)
+  | step(TaskId)
+
+fn make(edit runtime: Runtime, move: Move) {
+  match move {
+    :collect => _ = runtime.step_collector()
+    :start(count) => _ = runtime.start(count)
+    :spawn(parent, argument, count) => _ = runtime.spawn(parent, argument, count) catch _ { return }
+    :sleep(id) => runtime.sleep(id) catch _ {}
+    :wake(id) => runtime.wake(id) catch _ {}
+    :end(id) => runtime.end(id)
+    :begin(id, operation) => runtime.begin(id, operation) catch _ {}
+    :step(id) => runtime.step(id)
+  }
+}
+
+// Follows any schedule for as long as one task is kept from its next operation, and counts the
+// steps that it takes to finish its write and to answer. Neither count depends on the heap, or on
+// what the collector and the other tasks do or don't do.
+pub fn count_delay(edit runtime: Runtime, id: TaskId, schedule: [Move]) -> (Int, Int) {
+  require id.number < runtime.roster.tasks.size
+  spec variable_count = (old runtime).roster.tasks[id.number].variable_count
+
+  claim result.0 <= 3 and result.1 <= variable_count + 1
+
+  var write_steps = 0, answer_steps = 0
+  for move in schedule {
+    invariant id.number < runtime.roster.tasks.size
+    invariant write_steps + write_steps_left(runtime.roster.tasks[id.number]) <= 3
+    invariant answer_steps + answer_steps_left(runtime.roster.tasks[id.number])
+      <= variable_count + 1
+
+    status = runtime.status(id)
+    if status is not :writing | :answering { break }
+    if move == :step(id) {
+      if status == :writing { write_steps += 1 } else { answer_steps += 1 }
+    }
+
+    make(edit runtime, move)
+  }
+
+  (write_steps, answer_steps)
+}
+
+spec fn write_steps_left(task: Task) -> Int {
+  match task.activity {
+    :marking_overwritten(_, _) => 3
+    :marking_target(_) => 2
+    :storing(_) => 1
+    :ready | :answering | :asleep | :ended => 0
+  }
+}
+
+spec fn answer_steps_left(task: Task) -> Int {
+  if task.activity is :ready | :asleep | :ended { return 0 }
+  task.variables.size - task.marked_count + 1
+}
