@@ -13,7 +13,6 @@ import ./roster { Roster }
 import ./task
 
 pub type Barrier = phase.Barrier
-
 pub type CollectorStep = collector.CollectorStep
 pub type FieldCount = heap.FieldCount
 pub type Object = heap.Object
@@ -23,6 +22,7 @@ pub type Refusal = task.Refusal
 pub type Status = task.Status
 pub type TaskId = roster.TaskId
 
+// `roster` is internal so that the laws in proved.stet can read it.
 pub type Runtime { heap: ObjectHeap, internal readonly roster: Roster, collector: Collector }
 
 // Makes a runtime with no tasks. Its heap grows as it's used, up to `capacity` objects, each of

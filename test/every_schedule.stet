@@ -1,8 +1,14 @@
-// The smallest world in which a write can race with another task's write and load.
+// Explores the worlds that take seconds. The first is the smallest in which a write can race with
+// another task's write and load, and the others have a second field and a third task.
 
 import ../tests/explorer { Bounds, explore }
 
 fn main() {
-  states = explore(Bounds { objects: 2, fields: 1, variables: [1, 2], has_turnover: true })
-  Console.print("Every rule holds in all {states.with_commas()} states.")
+  for bounds in [
+    Bounds { objects: 2, fields: 1, variables: [1, 2], has_turnover: true },
+    Bounds { objects: 2, fields: 2, variables: [1, 1], has_turnover: false },
+    Bounds { objects: 1, fields: 1, variables: [1, 1, 1], has_turnover: true },
+  ] {
+    Console.print("{bounds}: every rule holds in {explore(bounds).with_commas()} states")
+  }
 }
