@@ -18,3 +18,14 @@
 4. My task's longest interruption depends only on how many variables it has.
 5. A task that starts, sleeps or ends never leaves the collector waiting forever.
 6. What's unreachable when a cycle begins has been freed when that cycle ends.
+
+## Other rules
+- A task's variables are the only roots. An object that no task holds or can reach is garbage.
+- Every object in a runtime has the same number of fields, and a field holds an object or nothing.
+- A task that wakes while the collector is marking its variables marks the rest itself. Only those
+  steps count as its interruption, so one that sleeps through every handshake reports 0.
+- Only a ready task can sleep or spawn. A task can be ended at any time, and an unfinished write is
+  then dropped. Ending it again does nothing.
+- A runtime keeps a small record of every task that has ended, so that it can still be reported on.
+- A spawned task needs at least one variable, for its argument. Asking for none is the caller's bug,
+  and panics. So may a task or an object from another runtime.
