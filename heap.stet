@@ -39,6 +39,16 @@ pub type ObjectHeap {
   pub readonly trace_at: Size = 0,
   pub readonly trace_end: Size = 0,
 }
+  claim 1 <= @marks.size <= @capacity + 1 and @numbers.size == @marks.size
+  claim @fields.size == @marks.size * @field_count
+  claim @live_mark != :vacant and @marks[empty] == @live_mark
+  claim @trace_at <= @trace_end
+
+  // No slot is offered for reuse while it has an object, or offered twice.
+  claim every slot in @vacant_slots { slot < @marks.size and @marks[slot] == :vacant }
+  claim every later in 0..@vacant_slots.size {
+    every earlier in 0..later { @vacant_slots[earlier] != @vacant_slots[later] }
+  }
 
 pub fn ObjectHeap.new(capacity: u32, field_count: FieldCount) -> ObjectHeap {
   ObjectHeap { capacity, field_count, fields: List.filled(field_count, empty) }
@@ -56,8 +66,62 @@ pub fn ObjectHeap.is_freed(self, object: Object) -> Bool {
   @marks[object.slot] == :vacant or @numbers[object.slot] != object.number
 }
 
+// Whether a slot has an object, or is the empty one.
+pub spec fn ObjectHeap.has(self, slot: Slot) -> Bool {
+  slot < @marks.size and @marks[slot] != :vacant
+}
+
+pub spec fn ObjectHeap.is_marked(self, slot: Slot) -> Bool {
+  slot < @marks.size and @marks[slot] == @live_mark
+}
+
+// Names one field of one slot.
+pub data Link { slot: Slot, field: Size }
+
+spec fn position(link: Link, field_count: Int) -> Int {
+  opaque
+
+  claim if field_count >= 0 { result >= 0 }
+
+  link.slot * field_count + link.field
+}
+
+// What a field holds. One that doesn't exist, as in a freed object, counts as empty.
+pub spec fn ObjectHeap.target(self, link: Link) -> Slot {
+  opaque
+
+  if not @has(link.slot) or link.field >= @field_count { return empty }
+  @fields.get(position(link, @field_count)) else empty
+}
+
+// Whether a field is a black object's, so that the collector won't look at it again.
+pub spec fn ObjectHeap.is_traced(self, link: Link) -> Bool {
+  opaque
+
+  @is_marked(link.slot)
+    and not @gray.has(link.slot)
+    and not @trace_at <= position(link, @field_count) < @trace_end
+}
+
+pub spec fn ObjectHeap.has_gray(self) -> Bool { @gray.size > 0 or @trace_at != @trace_end }
+
 // Makes an object whose fields are empty, or returns none if the heap is full.
 pub fn ObjectHeap.allocate(edit self, mark: Mark) -> Slot? {
+  claim (result is none) == ((old self).object_count() == @capacity)
+  claim if result is some(slot) {
+    not (old self).has(slot) and slot < @marks.size and @marks[slot] == mark
+  }
+
+  claim every other: Slot {
+    result == other
+      or (@has(other) == (old self).has(other) and @is_marked(other) == (old self).is_marked(other))
+  }
+
+  claim every link: Link { @target(link) == (old self).target(link) }
+  claim every link: Link {
+    result == link.slot or @is_traced(link) == (old self).is_traced(link)
+  }
+
   slot = @vacant_slots.pop() else { try @add_slot() }
   @allocation_count += 1
   @marks[slot] = mark
@@ -79,12 +143,20 @@ fn ObjectHeap.first_field(self, slot: Slot) -> Size { Int(slot) * @field_count }
 
 pub fn ObjectHeap.load(self, slot: Slot, field: Size) -> Slot {
   require @marks[slot] != :vacant
+  claim if field < @field_count { result == @target(Link { slot, field }) }
 
   @fields[@first_field(slot) + field]
 }
 
 pub fn ObjectHeap.store(edit self, slot: Slot, field: Size, target: Slot) {
   require @marks[slot] != :vacant
+  claim if field < @field_count {
+    every link: Link {
+      @target(link) == if link == Link { slot, field } { target } else { (old self).target(link) }
+    }
+  }
+
+  claim every link: Link { @is_traced(link) == (old self).is_traced(link) }
 
   @fields[@first_field(slot) + field] = target
 }
@@ -92,6 +164,7 @@ pub fn ObjectHeap.store(edit self, slot: Slot, field: Size, target: Slot) {
 // Turns every object white.
 pub fn ObjectHeap.unmark_all(edit self) {
   require @gray.is_empty()
+  claim every link: Link { @target(link) == (old self).target(link) }
 
   @live_mark = if @live_mark == :even { :odd } else { :even }
   @marks[empty] = @live_mark
@@ -99,6 +172,14 @@ pub fn ObjectHeap.unmark_all(edit self) {
 
 // Turns a white object gray, and leaves any other as it is.
 pub fn ObjectHeap.mark(edit self, slot: Slot) {
+  claim every other: Slot { @has(other) == (old self).has(other) }
+  claim every other: Slot {
+    @is_marked(other) == (other == slot or (old self).is_marked(other))
+  }
+
+  claim every link: Link { @target(link) == (old self).target(link) }
+  claim every link: Link { @is_traced(link) == (old self).is_traced(link) }
+
   if @marks[slot] == @live_mark { return }
   if @marks[slot] == :vacant { panic("a freed object was reachable") }
   @marks[slot] = @live_mark
@@ -107,6 +188,12 @@ pub fn ObjectHeap.mark(edit self, slot: Slot) {
 
 // Marks what one field of a gray object refers to. Returns false if nothing was left to trace.
 pub fn ObjectHeap.trace_field(edit self) -> Bool {
+  claim result == (old self).has_gray()
+  claim every link: Link { @target(link) == (old self).target(link) }
+  claim every link: Link {
+    if @is_traced(link) { (old self).is_traced(link) or @is_marked(@target(link)) }
+  }
+
   if @trace_at == @trace_end {
     slot = @gray.pop() else return false
     @trace_at = @first_field(slot)
@@ -120,6 +207,11 @@ pub fn ObjectHeap.trace_field(edit self) -> Bool {
 
 // Frees a slot's object if it's white, and returns whether it did.
 pub fn ObjectHeap.sweep(edit self, slot: Slot) -> Bool {
+  claim result == ((old self).has(slot) and not (old self).is_marked(slot))
+  claim every link: Link {
+    @target(link) == if result and link.slot == slot { empty } else { (old self).target(link) }
+  }
+
   if @marks[slot] == @live_mark or @marks[slot] == :vacant { return false }
   @marks[slot] = :vacant
   @vacant_slots.push(slot)
