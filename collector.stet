@@ -4,6 +4,7 @@
 import ./heap { Object, ObjectHeap, Slot }
 import ./phase { Notice, Phase, next_phase }
 import ./roster { Roster, TaskId }
+import ./safety
 
 // What one step of the collector did.
 pub type CollectorStep =
@@ -41,6 +42,8 @@ pub fn Collector.step(edit self, edit roster: Roster, edit heap: ObjectHeap) -> 
       and heap.vacant_slots == (old heap).vacant_slots
   }
 
+  claim if safety.holds(old self, old roster, old heap) { safety.holds(self, roster, heap) }
+
   // It waits only for a task that's awake and has yet to answer.
   claim if result is :waiting_for(id) {
     roster.task(id).activity is not :asleep | :ended
@@ -65,11 +68,15 @@ pub fn Collector.step(edit self, edit roster: Roster, edit heap: ObjectHeap) -> 
     }
     :recording | :marking => {}
     // Nothing looks at a task's variables twice, so once they're marked its objects are born black.
-    :settling => birth_mark = heap.live_mark
+    :settling => {
+      birth_mark = heap.live_mark
+      heap.take_snapshot()
+    }
     :tracing => {
       if heap.trace_field() { return :traced }
 
       // All that's reachable is black now, so even a write that's under way can't mark any more.
+      proof safety.promises_are_met(heap, roster.posted)
       @last_unswept = heap.last_slot()
     }
   }

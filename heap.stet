@@ -38,6 +38,8 @@ pub type ObjectHeap {
   // The fields that are left of the object that's being traced, as positions in `fields`.
   pub readonly trace_at: Size = 0,
   pub readonly trace_end: Size = 0,
+  // The heap as it was when tasks were last asked to mark their variables (safety.stet).
+  pub readonly snapshot: ProofOnly<Snapshot> = proof_only(Snapshot { marks: [], fields: [] }),
 }
   claim 1 <= @marks.size <= @capacity + 1 and @numbers.size == @marks.size
   claim @fields.size == @marks.size * @field_count
@@ -88,10 +90,30 @@ spec fn position(link: Link, field_count: Int) -> Int {
 
 // What a field holds. One that doesn't exist, as in a freed object, counts as empty.
 pub spec fn ObjectHeap.target(self, link: Link) -> Slot {
+  target_in(@marks, @fields, @field_count, link)
+}
+
+pub spec data Snapshot { marks: List<Mark>, fields: List<Slot> }
+
+pub fn ObjectHeap.take_snapshot(edit self) {
+  claim every link: Link { @is_traced(link) == (old self).is_traced(link) }
+
+  @snapshot = proof_only(Snapshot { marks: @marks, fields: @fields })
+}
+
+// What a field held in the snapshot.
+pub spec fn ObjectHeap.original(self, link: Link) -> Slot {
+  target_in(@snapshot.marks, @snapshot.fields, @field_count, link)
+}
+
+spec fn target_in(marks: [Mark], fields: [Slot], field_count: Int, link: Link) -> Slot {
   opaque
 
-  if not @has(link.slot) or link.field >= @field_count { return empty }
-  @fields.get(position(link, @field_count)) else empty
+  if link.slot >= marks.size or marks[link.slot] == :vacant or link.field >= field_count {
+    return empty
+  }
+
+  fields.get(position(link, field_count)) else empty
 }
 
 // Whether a field is a black object's, so that the collector won't look at it again.

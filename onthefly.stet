@@ -10,6 +10,7 @@ import ./collector { Collector }
 import ./heap { ObjectHeap, empty }
 import ./phase { Notice }
 import ./roster { Roster }
+import ./safety
 import ./task
 
 pub type Barrier = phase.Barrier
@@ -22,8 +23,13 @@ pub type Refusal = task.Refusal
 pub type Status = task.Status
 pub type TaskId = roster.TaskId
 
-// `roster` is internal so that the laws in proved.stet can read it.
-pub type Runtime { heap: ObjectHeap, internal readonly roster: Roster, collector: Collector }
+// The fields are internal so that the laws in proved.stet can read them.
+pub type Runtime {
+  internal readonly heap: ObjectHeap,
+  internal readonly roster: Roster,
+  internal readonly collector: Collector,
+}
+  claim safety.holds(@collector, @roster, @heap)
 
 // Makes a runtime with no tasks. Its heap grows as it's used, up to `capacity` objects, each of
 // which has `field_count` fields.

@@ -1,6 +1,8 @@
 // Laws about whole schedules. This file is only here for its proofs, and users can't import it.
 
+import ./heap { Link, ObjectHeap, Slot, empty }
 import ./onthefly { Operation, Runtime, TaskId }
+import ./safety
 import ./task { Task }
 
 // Everything that a caller can make happen. The Runtime's other calls are loops of these.
@@ -25,6 +27,37 @@ fn make(edit runtime: Runtime, move: Move) {
     :begin(id, operation) => runtime.begin(id, operation) catch _ {}
     :step(id) => runtime.step(id)
   }
+}
+
+// No move frees an object that a task can reach, through any number of fields, or gives its slot
+// to another. Every Runtime is covered, so this holds at each move of any schedule.
+pub fn keeps_what_is_reachable(edit runtime: Runtime, move: Move, root: Slot, path: [Size]) {
+  spec reached = follow((old runtime).heap, root, path)
+
+  claim if is_root(old runtime, root) {
+    (old runtime).heap.has(reached) and not runtime.is_freed((old runtime).heap.object_at(reached))
+  }
+
+  proof reaches_only_usable(runtime, root, path)
+  make(edit runtime, move)
+}
+
+spec fn is_root(runtime: Runtime, slot: Slot) -> Bool {
+  any task in runtime.roster.tasks { task.variables.has(slot) }
+}
+
+// Where a task gets to from a slot, if it loads each of these fields in turn.
+spec fn follow(heap: ObjectHeap, root: Slot, path: [Size]) -> Slot {
+  field = path.last() else return root
+  heap.target(Link { slot: follow(heap, root, path[..path.size - 1]), field })
+}
+
+proof fn reaches_only_usable(runtime: Runtime, root: Slot, path: [Size]) {
+  claim if is_root(runtime, root) {
+    safety.is_usable(runtime.heap, runtime.roster.posted, follow(runtime.heap, root, path))
+  }
+
+  if path.size > 0 { reaches_only_usable(runtime, root, path[..path.size - 1]) }
 }
 
 // Follows any schedule for as long as one task is kept from its next operation, and counts the

@@ -7,6 +7,7 @@
 
 import ./heap { ObjectHeap, Slot, empty }
 import ./phase { Notice }
+import ./safety
 
 // Each number but `field` names one of the task's own variables.
 pub type Operation =
@@ -91,6 +92,8 @@ pub fn Task.owes_answer(self, posted: Notice) -> Bool {
 
 // Takes an operation's first step. Only a recorded write has more.
 pub fn Task.begin(edit self, operation: Operation, posted: Notice, edit heap: ObjectHeap) {
+  claim safety.is_kept(old self, self, posted, old heap, heap)
+
   if @activity is not :ready { fail Refusal.not_ready(@status()) }
 
   // Without this safe point, a task that kept retrying on a full heap would never answer, and so
@@ -132,6 +135,8 @@ fn Task.perform(edit self, operation: Operation, edit heap: ObjectHeap) {
 // Takes the next step of whatever the task is in the middle of. A ready task only looks for a
 // new notice.
 pub fn Task.step(edit self, posted: Notice, edit heap: ObjectHeap) {
+  claim safety.is_kept(old self, self, posted, old heap, heap)
+
   match @activity {
     :ready => @reach_safe_point(posted)
     :marking_overwritten(write, overwritten) => {
@@ -165,6 +170,8 @@ pub fn Task.spawn(
   edit heap: ObjectHeap,
 ) -> Task {
   require variable_count >= 1
+  claim safety.is_kept(old self, self, posted, old heap, heap)
+  claim if succeeds { safety.is_kept(old self, result, posted, old heap, heap) }
 
   if @activity is not :ready { fail Refusal.not_ready(@status()) }
   @reach_safe_point(posted)
@@ -208,6 +215,10 @@ fn Task.reach_safe_point(edit self, posted: Notice) {
 // Marks one variable if the notice asks for that and any are left, and otherwise answers. The
 // collector calls this for a task that's asleep.
 pub fn Task.work_on_answer(edit self, posted: Notice, edit heap: ObjectHeap) {
+  claim if @activity is :asleep and (old self).owes_answer(posted) {
+    safety.is_kept(old self, self, posted, old heap, heap)
+  }
+
   if posted.phase == :marking and @marked_count < @variables.size {
     heap.mark(@variables[@marked_count])
     @marked_count += 1
