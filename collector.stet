@@ -1,7 +1,7 @@
 // The collector. It posts a phase, waits for every task's answer, does that phase's work, and then
 // posts the next.
 
-import ./heap { Object, ObjectHeap, Slot }
+import ./heap { Link, Object, ObjectHeap, Slot }
 import ./phase { Notice, Phase, next_phase }
 import ./roster { Roster, TaskId }
 import ./safety
@@ -32,14 +32,34 @@ pub fn Collector.new() -> Collector { Collector {} }
 
 pub fn Collector.step(edit self, edit roster: Roster, edit heap: ObjectHeap) -> CollectorStep {
   // While any task that hasn't ended is in another phase, the collector posts nothing, traces
-  // nothing and frees nothing.
+  // nothing and frees nothing. At most, it marks what's in a sleeping task's variables.
   claim if (old roster).tasks.any(
     task => task.activity is not :ended and task.notice.phase != (old roster).posted.phase
   ) {
     result is :waiting_for(_) | :helped(_) | :checked(_)
       and roster.posted == (old roster).posted
-      and heap.trace_at == (old heap).trace_at
-      and heap.vacant_slots == (old heap).vacant_slots
+      and identical(self, old self)
+      and if not identical(heap, old heap) {
+        result is :helped(id)
+          and roster.task(id).activity is :asleep
+          and any slot in roster.task(id).variables { heap.has_only_grayed(slot, old heap) }
+      }
+  }
+
+  // It frees just the object that it reports, and changes no variable and no other object's fields.
+  claim heap.numbers == (old heap).numbers
+  claim every slot in 0..heap.marks.size {
+    object = heap.object_at(Slot(slot))
+    heap.is_freed(object) == ((old heap).is_freed(object) or result == :freed(object))
+  }
+
+  claim every link: Link {
+    not heap.has(link.slot) or heap.target(link) == (old heap).target(link)
+  }
+
+  claim roster.tasks.size == (old roster).tasks.size
+  claim every number, task in roster.tasks {
+    task.variables == (old roster).tasks[number].variables
   }
 
   claim if safety.holds(old self, old roster, old heap) { safety.holds(self, roster, heap) }

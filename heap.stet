@@ -127,6 +127,16 @@ pub spec fn ObjectHeap.is_traced(self, link: Link) -> Bool {
 
 pub spec fn ObjectHeap.has_gray(self) -> Bool { @gray.size > 0 or @trace_at != @trace_end }
 
+// Whether the only change from `before` is that one white object has turned gray.
+pub spec fn ObjectHeap.has_only_grayed(self, slot: Slot, before: ObjectHeap) -> Bool {
+  before.has(slot)
+    and not before.is_marked(slot)
+    and @marks == before.marks.with_item_at(slot, before.live_mark)
+    and @gray == before.gray + [slot]
+    and (@live_mark, @trace_at, @trace_end) == (before.live_mark, before.trace_at, before.trace_end)
+    and (@fields, @numbers, @vacant_slots) == (before.fields, before.numbers, before.vacant_slots)
+}
+
 // Makes an object whose fields are empty, or returns none if the heap is full.
 pub fn ObjectHeap.allocate(edit self, mark: Mark) -> Slot? {
   claim (result is none) == ((old self).object_count() == @capacity)
