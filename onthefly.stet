@@ -31,6 +31,9 @@ pub type Runtime {
 }
   claim safety.holds(@collector, @roster, @heap)
 
+  // No slot is lost, so the heap is only full when it has `capacity` objects.
+  claim @heap.vacant_slots.size == @heap.marks.count(mark => mark == :vacant)
+
 // Makes a runtime with no tasks. Its heap grows as it's used, up to `capacity` objects, each of
 // which has `field_count` fields.
 pub fn Runtime.new(capacity: u32, field_count: FieldCount) -> Runtime {
@@ -48,14 +51,30 @@ pub fn Runtime.spawn(edit self, parent: TaskId, argument: Int, variable_count: S
     fails Refusal {
   require variable_count >= 1
 
+  spec before = (old self).roster.tasks[parent.number]
+  claim succeeds == (before.activity is :ready and 0 <= argument < before.variables.size)
+  claim if succeeds {
+    @roster.tasks[result.number].variables[0] == before.variables[argument]
+  }
+
   @roster.spawn(parent, argument, variable_count, edit @heap)
 }
 
 // Puts a ready task to sleep. It keeps its objects, and the collector answers for it.
-pub fn Runtime.sleep(edit self, id: TaskId) fails Refusal { @roster.sleep(id) }
+pub fn Runtime.sleep(edit self, id: TaskId) fails Refusal {
+  claim succeeds == ((old self).status(id) == :ready)
+  claim if succeeds { @status(id) == :asleep }
+
+  @roster.sleep(id)
+}
 
 // Wakes a sleeping task, at once. If it owes an answer, it gives that before any operation.
-pub fn Runtime.wake(edit self, id: TaskId) fails Refusal { @roster.wake(id) }
+pub fn Runtime.wake(edit self, id: TaskId) fails Refusal {
+  claim succeeds == ((old self).status(id) == :asleep)
+  claim if succeeds { @status(id) is :ready | :answering }
+
+  @roster.wake(id)
+}
 
 // Ends a task, whatever it's doing, and drops its variables and any unfinished write. Its longest
 // interruption can still be read.
@@ -65,6 +84,12 @@ pub fn Runtime.end(edit self, id: TaskId) { @roster.end(id) }
 // a handshake to answer, and `step` takes those steps. An operation that's refused changes no
 // variable or object, but the task still notices a handshake.
 pub fn Runtime.begin(edit self, id: TaskId, operation: Operation) fails Refusal {
+  spec before = (old self).roster.tasks[id.number]
+
+  // Neither the phase nor another task's answer decides whether an operation is accepted.
+  claim succeeds == (before.activity is :ready and before.can_do(operation, old @heap))
+  claim if succeeds { @roster.tasks[id.number].has_begun(operation, before, @heap) }
+
   @roster.begin(id, operation, edit @heap)
 }
 

@@ -5,7 +5,7 @@
 // answers in the middle of a write, and it runs an operation between any two answers, however
 // quickly the collector posts them.
 
-import ./heap { ObjectHeap, Slot, empty }
+import ./heap { Link, ObjectHeap, Slot, empty }
 import ./phase { Notice }
 import ./safety
 
@@ -66,6 +66,7 @@ pub type Task {
   pub readonly longest_interruption: Size = 0,
 }
   claim @interruption <= @marked_count <= @variables.size <= @variable_count
+  claim @activity is :ended or @variables.size == @variable_count
   claim @longest_interruption <= @variable_count + 1
 
 pub fn Task.new(variable_count: Size, notice: Notice) -> Task {
@@ -90,6 +91,41 @@ pub fn Task.owes_answer(self, posted: Notice) -> Bool {
   @activity is not :ended and @notice.phase != posted.phase
 }
 
+// Whether an operation names only what exists, and there's room for what it allocates.
+pub spec fn Task.can_do(self, operation: Operation, heap: ObjectHeap) -> Bool {
+  match operation {
+    :allocate(into) => @has_variable(into) and heap.object_count() < heap.capacity
+    :assign(into, from) => @has_variable(into) and @has_variable(from)
+    :clear(variable) => @has_variable(variable)
+    :load(variable, object, field) | :store(object, field, variable) => @has_variable(variable)
+      and @has_variable(object)
+      and @variables.get(object) != empty
+      and 0 <= field < heap.field_count
+  }
+}
+
+spec fn Task.has_variable(self, variable: Int) -> Bool { 0 <= variable < @variable_count }
+
+// Whether an operation has had its effect, or is a write that's now under way.
+pub spec fn Task.has_begun(self, operation: Operation, before: Task, heap: ObjectHeap) -> Bool {
+  match operation {
+    :allocate(into) =>
+      @held(into) != empty and heap.numbers.get(@held(into)) == heap.allocation_count
+    :assign(into, from) => @held(into) == before.held(from)
+    :clear(variable) => @held(variable) == empty
+    :load(into, object, field) => Size.of(field) is some(at)
+      and @held(into) == heap.target(Link { slot: before.held(object), field: at })
+    :store(object, field, from) => if @activity is :marking_overwritten(write, _) {
+      write.object == @held(object) and write.field == field and write.target == @held(from)
+    } else {
+      Size.of(field) is some(at)
+        and heap.target(Link { slot: @held(object), field: at }) == @held(from)
+    }
+  }
+}
+
+spec fn Task.held(self, variable: Int) -> Slot { @variables.get(variable) else empty }
+
 // Takes an operation's first step. Only a recorded write has more.
 pub fn Task.begin(edit self, operation: Operation, posted: Notice, edit heap: ObjectHeap) {
   claim safety.is_kept(old self, self, posted, old heap, heap)
@@ -107,6 +143,8 @@ pub fn Task.begin(edit self, operation: Operation, posted: Notice, edit heap: Ob
 }
 
 fn Task.perform(edit self, operation: Operation, edit heap: ObjectHeap) {
+  proved require @activity is :ready
+
   match operation {
     :allocate(into) => {
       _ = @get(into)
@@ -209,6 +247,8 @@ pub fn Task.end(edit self) {
 }
 
 fn Task.reach_safe_point(edit self, posted: Notice) {
+  proved require @activity is not :answering | :ended
+
   @activity = if @owes_answer(posted) { :answering } else { :ready }
 }
 
