@@ -34,6 +34,9 @@ pub type Runtime {
   // No slot is lost, so the heap is only full when it has `capacity` objects.
   claim @heap.vacant_slots.size == @heap.marks.count(mark => mark == :vacant)
 
+  // Each interruption is counted from 0.
+  claim every each in @roster.tasks { each.activity is :answering or each.interruption == 0 }
+
 // Makes a runtime with no tasks. Its heap grows as it's used, up to `capacity` objects, each of
 // which has `field_count` fields.
 pub fn Runtime.new(capacity: u32, field_count: FieldCount) -> Runtime {
@@ -43,7 +46,12 @@ pub fn Runtime.new(capacity: u32, field_count: FieldCount) -> Runtime {
 }
 
 // Starts a task whose variables are all empty.
-pub fn Runtime.start(edit self, variable_count: Size) -> TaskId { @roster.start(variable_count) }
+pub fn Runtime.start(edit self, variable_count: Size) -> TaskId {
+  claim @status(result) == :ready and @longest_interruption(result) == 0
+  claim @roster.tasks[result.number].variable_count == variable_count
+
+  @roster.start(variable_count)
+}
 
 // Has a ready task start another, and pass it the object in its variable `argument`. The new task
 // finds that in its variable 0, and this is how tasks come to share objects.
@@ -54,7 +62,12 @@ pub fn Runtime.spawn(edit self, parent: TaskId, argument: Int, variable_count: S
   spec before = (old self).roster.tasks[parent.number]
   claim succeeds == (before.activity is :ready and 0 <= argument < before.variables.size)
   claim if succeeds {
-    @roster.tasks[result.number].variables[0] == before.variables[argument]
+    child = @roster.tasks[result.number]
+    child.variable_count == variable_count and child.variables[0] == before.variables[argument]
+  }
+
+  claim if succeeds {
+    @status(result) == :ready and @longest_interruption(result) == 0
   }
 
   @roster.spawn(parent, argument, variable_count, edit @heap)

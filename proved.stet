@@ -29,6 +29,15 @@ fn make(edit runtime: Runtime, move: Move) {
   }
 }
 
+// Whether this is a move that the task itself makes.
+fn Move.is_by(self, id: TaskId) -> Bool {
+  match self {
+    :collect | :start(_) => false
+    :spawn(mover, _, _) | :begin(mover, _) => mover == id
+    :sleep(mover) | :wake(mover) | :end(mover) | :step(mover) => mover == id
+  }
+}
+
 // No move frees an object that a task can reach, through any number of fields, or gives its slot
 // to another. Every Runtime is covered, so this holds at each move of any schedule.
 pub fn keeps_what_is_reachable(edit runtime: Runtime, move: Move, root: Slot, path: [Size]) {
@@ -58,6 +67,41 @@ proof fn reaches_only_usable(runtime: Runtime, root: Slot, path: [Size]) {
   }
 
   if path.size > 0 { reaches_only_usable(runtime, root, path[..path.size - 1]) }
+}
+
+// Nobody else can stop a task that's awake, or change anything about it.
+pub fn leaves_others_alone(edit runtime: Runtime, move: Move, id: TaskId) {
+  require id.number < runtime.roster.tasks.size
+  spec before = (old runtime).roster.tasks[id.number]
+
+  claim if not move.is_by(id) and before.activity is not :asleep {
+    runtime.roster.tasks[id.number] == before
+  }
+
+  make(edit runtime, move)
+}
+
+// Follows any schedule, and counts the most steps in a row that a task spends on answering. The
+// report is exactly that, unless it was already higher.
+pub fn count_interruption(edit runtime: Runtime, id: TaskId, schedule: [Move]) -> Int {
+  require id.number < runtime.roster.tasks.size, runtime.status(id) != :answering
+  spec earlier = (old runtime).longest_interruption(id)
+
+  claim runtime.longest_interruption(id) == max(earlier, result)
+
+  var steps = 0, longest = 0
+  for move in schedule {
+    invariant id.number < runtime.roster.tasks.size
+    invariant steps == runtime.roster.tasks[id.number].interruption
+    invariant runtime.roster.tasks[id.number].longest_interruption == max(earlier, longest)
+
+    if move == :step(id) and runtime.status(id) == :answering { steps += 1 }
+    longest = max(longest, steps)
+    make(edit runtime, move)
+    if runtime.status(id) != :answering { steps = 0 }
+  }
+
+  longest
 }
 
 // Follows any schedule for as long as one task is kept from its next operation, and counts the

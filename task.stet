@@ -62,12 +62,12 @@ pub type Task {
   // How many of its variables have been marked for the answer that it owes.
   pub readonly marked_count: Size = 0,
   // How many of its own steps it has spent on that answer, and the most that it has spent on any.
-  interruption: Size = 0,
+  pub readonly interruption: Size = 0,
   pub readonly longest_interruption: Size = 0,
 }
   claim @interruption <= @marked_count <= @variables.size <= @variable_count
   claim @activity is :ended or @variables.size == @variable_count
-  claim @longest_interruption <= @variable_count + 1
+  claim @interruption <= @longest_interruption <= @variable_count + 1
 
 pub fn Task.new(variable_count: Size, notice: Notice) -> Task {
   Task { variable_count, variables: List.filled(variable_count, empty), notice }
