@@ -52,6 +52,11 @@ pub type ObjectHeap {
     every earlier in 0..later { @vacant_slots[earlier] != @vacant_slots[later] }
   }
 
+  // Nothing that a task does adds to the most that the collector may have to trace.
+  claim every pub method except [unmark_all] {
+    @most_left_to_trace() <= (old self).most_left_to_trace()
+  }
+
 pub fn ObjectHeap.new(capacity: u32, field_count: FieldCount) -> ObjectHeap {
   ObjectHeap { capacity, field_count, fields: List.filled(field_count, empty) }
 }
@@ -126,6 +131,14 @@ pub spec fn ObjectHeap.is_traced(self, link: Link) -> Bool {
 }
 
 pub spec fn ObjectHeap.has_gray(self) -> Bool { @gray.size > 0 or @trace_at != @trace_end }
+
+// How many fields would be left to trace, if the heap filled up and all of it was then marked.
+pub spec fn ObjectHeap.most_left_to_trace(self) -> Int {
+  claim result >= 0
+
+  unmarked = @capacity + 1 - @marks.count_of(@live_mark)
+  (unmarked + @gray.size) * @field_count + @trace_end - @trace_at
+}
 
 // Whether the only change from `before` is that one white object has turned gray.
 pub spec fn ObjectHeap.has_only_grayed(self, slot: Slot, before: ObjectHeap) -> Bool {
@@ -221,6 +234,7 @@ pub fn ObjectHeap.mark(edit self, slot: Slot) {
 // Marks what one field of a gray object refers to. Returns false if nothing was left to trace.
 pub fn ObjectHeap.trace_field(edit self) -> Bool {
   claim result == (old self).has_gray()
+  claim if result { @most_left_to_trace() < (old self).most_left_to_trace() }
   claim every link: Link { @target(link) == (old self).target(link) }
   claim every link: Link {
     if @is_traced(link) { (old self).is_traced(link) or @is_marked(@target(link)) }

@@ -9,6 +9,7 @@ pub module
 import ./collector { Collector }
 import ./heap { ObjectHeap, empty }
 import ./phase { Notice }
+import ./progress
 import ./roster { Roster }
 import ./safety
 import ./task
@@ -33,6 +34,10 @@ pub type Runtime {
 
   // No slot is lost, so the heap is only full when it has `capacity` objects.
   claim @heap.vacant_slots.size == @heap.marks.count(mark => mark == :vacant)
+
+  // A cycle traces each field and sweeps each slot at most once.
+  claim @heap.most_left_to_trace() <= @heap.capacity * @heap.field_count
+  claim @collector.last_unswept < @heap.marks.size
 
   // Each interruption is counted from 0.
   claim every each in @roster.tasks { each.activity is :answering or each.interruption == 0 }
@@ -129,18 +134,40 @@ pub fn Runtime.run(edit self, id: TaskId, operation: Operation) fails Refusal {
 }
 
 fn Runtime.finish(edit self, id: TaskId) {
-  while @status(id) is :writing | :answering { @step(id) }
+  require id.number < @roster.tasks.size
+
+  claim terminates
+
+  while @status(id) is :writing | :answering {
+    spec busy = @roster.tasks[id.number]
+
+    decreases progress.write_steps_left(busy) + progress.answer_steps_left(busy)
+
+    @step(id)
+  }
 }
 
 // Has the collector take one step. If it's resting, that begins a cycle.
 pub fn Runtime.step_collector(edit self) -> CollectorStep {
+  claim match result {
+    :posted(_) | :finished => true
+    :waiting_for(id) => identical(self, old self)
+      and @roster.tasks[id.number].owes_answer(@roster.posted)
+      and @roster.tasks[id.number].activity is not :asleep
+    else => @work_left() < (old self).work_left()
+  }
+
   @collector.step(edit @roster, edit @heap)
 }
 
 // Steps the collector until it finishes a cycle or has to wait. Returns the task that it's waiting
 // for, or none if it finished.
 pub fn Runtime.run_collector(edit self) -> TaskId? {
+  claim terminates
+
   loop {
+    decreases (@posts_left(), @work_left())
+
     match @step_collector() {
       :waiting_for(id) => return id
       :finished => return none
@@ -175,3 +202,6 @@ pub fn Runtime.is_freed(self, object: Object) -> Bool { @heap.is_freed(object) }
 
 // How many objects have been allocated and not freed.
 pub fn Runtime.object_count(self) -> Int { @heap.object_count() }
+
+internal spec fn Runtime.work_left(self) -> Int { progress.work_left(@collector, @roster, @heap) }
+internal spec fn Runtime.posts_left(self) -> Int { progress.posts_left(@collector, @roster.posted) }

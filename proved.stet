@@ -2,6 +2,7 @@
 
 import ./heap { Link, ObjectHeap, Slot, empty }
 import ./onthefly { Operation, Runtime, TaskId }
+import ./progress { answer_steps_left, write_steps_left }
 import ./safety
 import ./task { Task }
 
@@ -132,16 +133,119 @@ pub fn count_delay(edit runtime: Runtime, id: TaskId, schedule: [Move]) -> (Int,
   (write_steps, answer_steps)
 }
 
-spec fn write_steps_left(task: Task) -> Int {
-  match task.activity {
-    :marking_overwritten(_, _) => 3
-    :marking_target(_) => 2
-    :storing(_) => 1
-    :ready | :answering | :asleep | :ended => 0
+// Whether a move gives a turn to a task that owes an answer. Any operation is a turn, even one that
+// fails, and only a call that the task's status rules out isn't.
+fn is_awaited_turn(runtime: Runtime, move: Move) -> Bool {
+  (id, is_possible) = match move {
+    :collect | :start(_) => return false
+    :spawn(id, _, _) | :sleep(id) | :begin(id, _) => (id, runtime.status(id) == :ready)
+    :wake(id) => (id, runtime.status(id) == :asleep)
+    :step(id) => (id, runtime.status(id) is not :asleep | :ended)
+    :end(id) => (id, runtime.status(id) != :ended)
   }
+
+  is_possible and runtime.phase_of(id) != runtime.posted_phase()
 }
 
-spec fn answer_steps_left(task: Task) -> Int {
-  if task.activity is :ready | :asleep | :ended { return 0 }
-  task.variables.size - task.marked_count + 1
+// Makes a task's move, which never adds to the collector's work.
+fn make_for_task(edit runtime: Runtime, move: Move) {
+  proved require move != :collect
+  spec turns = Int(is_awaited_turn(old runtime, move))
+
+  claim progress.handshake_left(runtime.roster) + turns
+    <= progress.handshake_left((old runtime).roster)
+  claim runtime.work_left() + turns <= (old runtime).work_left()
+
+  make(edit runtime, move)
+}
+
+// A task that starts later has no part in this limit.
+spec fn handshake_limit(runtime: Runtime) -> Int {
+  claim progress.handshake_left(runtime.roster) <= result
+
+  runtime.roster.members.size + runtime.roster.tasks.sum(task => if task.activity is :ended {
+    0
+  } else {
+    task.variable_count + 5
+  })
+}
+
+// Follows any schedule to the end of a handshake. It counts the collector's steps, other than
+// waits, and the turns of the tasks that it could be waiting for.
+pub fn count_handshake(edit runtime: Runtime, schedule: [Move]) -> Int {
+  spec limit = handshake_limit(old runtime)
+
+  claim result <= limit
+
+  var count = 0
+  for move in schedule {
+    invariant count + progress.handshake_left(runtime.roster) <= limit
+
+    if runtime.roster.have_all_answered() { break }
+    if move == :collect {
+      if runtime.step_collector() is not :waiting_for(_) { count += 1 }
+    } else {
+      if is_awaited_turn(runtime, move) { count += 1 }
+      make_for_task(edit runtime, move)
+    }
+  }
+
+  count
+}
+
+// Counts the same, until the collector posts the next phase or finishes.
+pub fn count_phase(edit runtime: Runtime, schedule: [Move]) -> Int {
+  spec heap = (old runtime).heap
+  spec limit = handshake_limit(old runtime) + match (old runtime).posted_phase() {
+    :tracing => heap.capacity * heap.field_count
+    :quiet => Int(heap.capacity)
+    :recording | :settling | :marking => 0
+  }
+
+  claim result <= limit
+
+  var count = 0
+  for move in schedule {
+    invariant count + runtime.work_left() <= limit
+
+    if move == :collect {
+      match runtime.step_collector() {
+        :posted(_) | :finished => break
+        :waiting_for(_) => {}
+        else => count += 1
+      }
+    } else {
+      if is_awaited_turn(runtime, move) { count += 1 }
+      make_for_task(edit runtime, move)
+    }
+  }
+
+  count
+}
+
+// Follows any schedule from rest to the end of a cycle, and counts the phases that are posted. So
+// no cycle can go on by repeating one. It also returns whether the cycle ended.
+pub fn count_posts(edit runtime: Runtime, schedule: [Move]) -> (Int, Bool) {
+  require not runtime.is_collecting()
+
+  claim result.0 <= 5
+  claim if result.1 { result.0 == 5 and not runtime.is_collecting() }
+
+  var posts = 0
+  for move in schedule {
+    invariant posts + runtime.posts_left() == 5
+
+    if move != :collect {
+      make(edit runtime, move)
+      continue
+    }
+
+    match runtime.step_collector() {
+      :posted(_) => posts += 1
+      :finished => return (posts, true)
+      else => {}
+    }
+  }
+
+  (posts, false)
 }
