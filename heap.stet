@@ -44,7 +44,15 @@ pub type ObjectHeap {
   claim 1 <= @marks.size <= @capacity + 1 and @numbers.size == @marks.size
   claim @fields.size == @marks.size * @field_count
   claim @live_mark != :vacant and @marks[empty] == @live_mark
+  claim @allocation_count >= 0 and every number in @numbers { number <= @allocation_count }
+
+  // Only marked objects are traced.
+  claim every slot in @gray { @marks.get(slot) == @live_mark }
   claim @trace_at <= @trace_end
+  claim if @trace_at < @trace_end {
+    slot = @trace_at / @field_count
+    @marks.get(slot) == @live_mark and @trace_end == (slot + 1) * @field_count
+  }
 
   // No slot is offered for reuse while it has an object, or offered twice.
   claim every slot in @vacant_slots { slot < @marks.size and @marks[slot] == :vacant }
@@ -208,7 +216,7 @@ pub fn ObjectHeap.store(edit self, slot: Slot, field: Size, target: Slot) {
 
 // Turns every object white.
 pub fn ObjectHeap.unmark_all(edit self) {
-  require @gray.is_empty()
+  require @gray.is_empty(), @trace_at == @trace_end
   claim every link: Link { @target(link) == (old self).target(link) }
 
   @live_mark = if @live_mark == :even { :odd } else { :even }
@@ -234,6 +242,14 @@ pub fn ObjectHeap.mark(edit self, slot: Slot) {
 // Marks what one field of a gray object refers to. Returns false if nothing was left to trace.
 pub fn ObjectHeap.trace_field(edit self) -> Bool {
   claim result == (old self).has_gray()
+  claim every slot: Slot {
+    if @is_marked(slot) and not (old self).is_marked(slot) {
+      any link: Link {
+        (old self).is_marked(link.slot) and (old self).target(link) == slot
+      }
+    }
+  }
+
   claim if result { @most_left_to_trace() < (old self).most_left_to_trace() }
   claim every link: Link { @target(link) == (old self).target(link) }
   claim every link: Link {
@@ -246,6 +262,8 @@ pub fn ObjectHeap.trace_field(edit self) -> Bool {
     @trace_end = @trace_at + @field_count
   }
 
+  spec traced = Link { slot: Slot(@trace_at / @field_count), field: @trace_at % @field_count }
+  prove (old self).is_marked(traced.slot) and (old self).target(traced) == @fields[@trace_at]
   @mark(@fields[@trace_at])
   @trace_at += 1
   true

@@ -35,6 +35,9 @@ pub type Runtime {
   // No slot is lost, so the heap is only full when it has `capacity` objects.
   claim @heap.vacant_slots.size == @heap.marks.count(mark => mark == :vacant)
 
+  // No handshake outlasts its cycle.
+  claim @collector.is_collecting or @roster.unchecked == 0
+
   // A cycle traces each field and sweeps each slot at most once.
   claim @heap.most_left_to_trace() <= @heap.capacity * @heap.field_count
   claim @collector.last_unswept < @heap.marks.size

@@ -1,5 +1,7 @@
 // Laws about whole schedules. This file is only here for its proofs, and users can't import it.
 
+part garbage
+
 import ./heap { Link, ObjectHeap, Slot, empty }
 import ./onthefly { Operation, Runtime, TaskId }
 import ./progress { answer_steps_left, write_steps_left }

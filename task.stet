@@ -126,9 +126,54 @@ pub spec fn Task.has_begun(self, operation: Operation, before: Task, heap: Objec
 
 spec fn Task.held(self, variable: Int) -> Slot { @variables.get(variable) else empty }
 
+// Whether a slot is in one of the task's variables, or its write has yet to mark or store it.
+pub spec fn Task.refers_to(self, slot: Slot) -> Bool {
+  opaque
+
+  claim if @variables.has(slot) { result }
+
+  @variables.has(slot) or match @activity {
+    :marking_overwritten(write, overwritten) => slot == write.target or slot == overwritten
+    :marking_target(write) | :storing(write) => slot == write.target
+    :ready | :answering | :asleep | :ended => false
+  }
+}
+
+// A step comes by an object only by loading or allocating it, and marks or stores only one that
+// the task already referred to.
+pub spec fn Task.has_stayed_within_reach(
+  self,
+  was: Task,
+  before: ObjectHeap,
+  after: ObjectHeap,
+) -> Bool {
+  before.marks.size <= after.marks.size
+    and (every slot: Slot {
+      if @refers_to(slot) and slot != empty and before.has(slot) and not was.refers_to(slot) {
+        any link: Link { was.refers_to(link.slot) and before.target(link) == slot }
+      }
+    })
+    and (every link: Link {
+      target = after.target(link)
+      target == before.target(link) or was.refers_to(target)
+    })
+    and every slot: Slot {
+      if slot < before.marks.size {
+        slot < after.marks.size
+          and if after.numbers[slot] == before.numbers[slot] {
+            after.marks[slot] == before.marks[slot]
+              or (was.refers_to(slot) and after.is_marked(slot))
+          } else {
+            not before.has(slot) and after.numbers[slot] > before.numbers[slot]
+          }
+      }
+    }
+}
+
 // Takes an operation's first step. Only a recorded write has more.
 pub fn Task.begin(edit self, operation: Operation, posted: Notice, edit heap: ObjectHeap) {
   claim safety.is_kept(old self, self, posted, old heap, heap)
+  claim @has_stayed_within_reach(old self, old heap, heap)
 
   if @activity is not :ready { fail Refusal.not_ready(@status()) }
 
@@ -174,6 +219,7 @@ fn Task.perform(edit self, operation: Operation, edit heap: ObjectHeap) {
 // new notice.
 pub fn Task.step(edit self, posted: Notice, edit heap: ObjectHeap) {
   claim safety.is_kept(old self, self, posted, old heap, heap)
+  claim @has_stayed_within_reach(old self, old heap, heap)
 
   match @activity {
     :ready => @reach_safe_point(posted)
@@ -209,7 +255,9 @@ pub fn Task.spawn(
 ) -> Task {
   require variable_count >= 1
   claim safety.is_kept(old self, self, posted, old heap, heap)
+  claim @has_stayed_within_reach(old self, old heap, heap)
   claim if succeeds { safety.is_kept(old self, result, posted, old heap, heap) }
+  claim if succeeds { result.has_stayed_within_reach(old self, old heap, heap) }
 
   if @activity is not :ready { fail Refusal.not_ready(@status()) }
   @reach_safe_point(posted)

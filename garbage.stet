@@ -1,0 +1,124 @@
+// The law that a cycle frees whatever was unreachable when it began. This is only here for its
+// proof.
+
+part of proved
+
+// Follows any schedule from rest, and returns whether a cycle ended. `garbage` is any group of
+// objects that no variable and no other object refers to, such as all the unreachable ones.
+pub fn frees_garbage(edit runtime: Runtime, garbage: [Slot], schedule: [Move]) -> Bool {
+  require not runtime.is_collecting()
+  spec first = (old runtime).heap
+
+  proved require is_unreachable(runtime, garbage)
+  claim if result {
+    every slot in garbage { runtime.is_freed(first.object_at(slot)) }
+  }
+
+  for move in schedule {
+    invariant is_doomed(runtime, garbage, first.numbers)
+
+    if move != :collect {
+      make_with_garbage(edit runtime, move, garbage, proof_only(first.numbers))
+    } else if collect_with_garbage(edit runtime, garbage, proof_only(first.numbers)) {
+      return true
+    }
+  }
+
+  false
+}
+
+fn make_with_garbage(
+  edit runtime: Runtime,
+  move: Move,
+  garbage: [Slot],
+  numbers: ProofOnly<List<Int>>,
+) {
+  proved require move != :collect, is_doomed(runtime, garbage, numbers)
+  claim is_doomed(runtime, garbage, numbers)
+
+  spec before = runtime.heap
+  spec is_sweeping = runtime.posts_left() == 0
+  prove every task in runtime.roster.tasks {
+    every slot: Slot {
+      if is_sweeping and task.refers_to(slot) { before.is_marked(slot) }
+    }
+  }
+
+  make(edit runtime, move)
+  spec after = runtime.heap
+  prove runtime.collector == (old runtime).collector
+    and runtime.roster.posted == (old runtime).roster.posted
+  prove before.marks.size <= after.marks.size
+  prove after.live_mark == before.live_mark
+  prove every slot in garbage {
+    (after.numbers[slot] == before.numbers[slot] and after.marks[slot] == before.marks[slot])
+      or (not before.has(slot) and after.numbers[slot] > before.numbers[slot])
+  }
+
+  prove is_sweeping or every task in runtime.roster.tasks {
+    every slot in garbage { not task.refers_to(slot) }
+  }
+
+  prove is_sweeping or every link: Link {
+    garbage.has(link.slot) or not garbage.has(after.target(link))
+  }
+}
+
+// Returns whether the cycle ended.
+fn collect_with_garbage(
+  edit runtime: Runtime,
+  garbage: [Slot],
+  numbers: ProofOnly<List<Int>>,
+) -> Bool {
+  proved require is_doomed(runtime, garbage, numbers)
+  claim if result {
+    is_swept_above(0, runtime.heap, garbage, numbers)
+  } else {
+    is_doomed(runtime, garbage, numbers)
+  }
+
+  runtime.step_collector() is :finished
+}
+
+spec fn is_unreachable(runtime: Runtime, garbage: [Slot]) -> Bool {
+  (every slot in garbage { slot != empty and runtime.heap.has(slot) })
+    and (every task in runtime.roster.tasks {
+      every slot in garbage { not task.variables.has(slot) }
+    })
+    and every link: Link {
+      garbage.has(link.slot) or not garbage.has(runtime.heap.target(link))
+    }
+}
+
+// Until the sweep, garbage stays out of reach and so stays white. `numbers` says which object each
+// slot had at first.
+spec fn is_doomed(runtime: Runtime, garbage: [Slot], numbers: [Int]) -> Bool {
+  heap = runtime.heap
+  if runtime.posts_left() == 0 {
+    return is_swept_above(runtime.collector.last_unswept, heap, garbage, numbers)
+  }
+
+  is_unreachable(runtime, garbage)
+    and (every task in runtime.roster.tasks {
+      every slot in garbage { not task.refers_to(slot) }
+    })
+    and every slot in garbage {
+      heap.numbers.get(slot) == numbers.get(slot)
+        and not (runtime.collector.is_collecting and heap.is_marked(slot))
+    }
+}
+
+// Each object has been freed, or is white and has yet to be swept.
+spec fn is_swept_above(
+  last_unswept: Slot,
+  heap: ObjectHeap,
+  garbage: [Slot],
+  numbers: [Int],
+) -> Bool {
+  every slot in garbage {
+    numbers.get(slot) is some(first)
+      and heap.numbers.get(slot) is some(now)
+      and first <= now
+      and (first < now or not heap.has(slot) or (slot <= last_unswept and not heap.is_marked(slot)))
+  }
+}
