@@ -116,7 +116,13 @@ pub fn Runtime.begin(edit self, id: TaskId, operation: Operation) fails Refusal 
 
 // Has a task take one step of its write or its answer. A ready task only looks for a handshake,
 // and one that's asleep or has ended does nothing.
-pub fn Runtime.step(edit self, id: TaskId) { @roster.step(id, edit @heap) }
+pub fn Runtime.step(edit self, id: TaskId) {
+  require id.number < @roster.tasks.size
+
+  claim never panics
+
+  @roster.step(id, edit @heap)
+}
 
 // Steps a task until it has finished any write and answered any handshake that's posted.
 pub fn Runtime.catch_up(edit self, id: TaskId) {
@@ -152,6 +158,9 @@ fn Runtime.finish(edit self, id: TaskId) {
 
 // Has the collector take one step. If it's resting, that begins a cycle.
 pub fn Runtime.step_collector(edit self) -> CollectorStep {
+  claim never panics
+
+  // Each step brings the end of the phase nearer, unless it waits for a task that can answer.
   claim match result {
     :posted(_) | :finished => true
     :waiting_for(id) => identical(self, old self)

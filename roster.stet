@@ -25,6 +25,7 @@ pub type Roster {
   pub readonly unchecked: Size = 0,
 }
   claim @unchecked <= @members.size
+  claim every id in @members { id.number < @tasks.size }
 
   // No task is left out of a handshake, or passed over while it owes an answer.
   claim every number, task in @tasks { task.activity is :ended or @members.has(TaskId { number }) }
