@@ -1,6 +1,11 @@
 # Notes
 
 ## Open questions about the spec
+- **Does starving the others of memory count as freezing them?** Nothing is freed while the
+  collector waits for a slow task, so the heap can fill with garbage, and the others' allocations
+  then fail (README.md has an example). If that counts, rule 3 isn't met on a full heap. The spec
+  has the collector wait for every running task, so a cure would need a change there, such as
+  letting it answer for a slow task that's between operations, as it does for a sleeping one.
 - **"Until all have answered, writes follow stricter recording rules."** A task can't follow a rule
   that it hasn't heard of, so each task writes by the last phase that it acknowledged. Its writes
   are strict from its answer to a cycle's first handshake, and stay strict until every task has

@@ -2,8 +2,9 @@
 
 An on-the-fly garbage collector for simulated tasks, after Doligez, Leroy and Gonthier. It changes
 phase through a separate handshake with each task, so there is never a moment when all of them are
-stopped. A slow task delays the collector, and nobody else. Nothing runs by itself: you choose who
-takes each step, so you can try any interleaving and repeat it exactly.
+stopped. A slow task never pauses another, but it does delay the collector, and so the others can
+run out of room (see "What a slow task costs"). Nothing runs by itself: you choose who takes each
+step, so you can try any interleaving and repeat it exactly.
 
 Add it to a program with `stet add DIR local/onthefly`, where DIR is this folder.
 
@@ -76,6 +77,24 @@ answered.
 A recorded write reads, marks and stores in separate steps, and others can run between them. Marking
 one object, allocating one and starting a task are each one indivisible step. Every step is seen by
 all at once, so weak memory ordering isn't simulated.
+
+## What a slow task costs
+The others are unaffected only while the heap has room. A cycle waits for each task five times, and
+frees nothing until the last of those. If the heap fills meanwhile, every allocation fails with
+`:heap_full`, however much of the heap is garbage. A task that stays awake and never takes a step
+stops all freeing for good.
+
+For example, take a heap of 10,000, four tasks that keep allocating into one variable with a step on
+each tick, and a collector with eight steps on each tick. Every task has four variables. Only four
+objects are ever reachable, but over a million ticks (test/slow_task.stet):
+
+| If a fifth task | Allocations refused |
+|-|-|
+| takes a step on each tick | none |
+| is asleep | none |
+| takes a step every 1,000 ticks | 83% |
+
+So put a task to `sleep` before a long pause, or leave room for all that's allocated in two cycles.
 
 ## What's proved
 - While any task that hasn't ended has yet to acknowledge the posted phase, the collector doesn't
