@@ -1,0 +1,82 @@
+// Tasks that never let up, and that act between every two of the collector's steps, can't keep a
+// cycle going. The limits are worked out from README.md, with only the package's public calls.
+
+import onthefly { Phase, Runtime, TaskId }
+import ./helpers { allocate }
+
+const capacity = 12
+const field_count = 2
+const variable_count = 3
+
+type Habit = starting | relaying | napping | growing_a_list | rewriting
+
+type Crowd { runtime: Runtime, worker: TaskId, task_count: Int = 1 }
+
+// Gives the worker one turn. Its variable 0 always holds the first object.
+fn Crowd.act(edit self, habit: Habit, turn: Int) {
+  match @runtime.status(@worker) {
+    :asleep => return @runtime.wake(@worker)
+    :writing | :answering => return @runtime.step(@worker)
+    :ready => {}
+    :ended => panic("the worker hands over before it ends")
+  }
+
+  match habit {
+    :starting => {
+      @runtime.end(@runtime.start(variable_count))
+      @task_count += 1
+      @runtime.step(@worker)
+    }
+    :relaying => {
+      next = @runtime.spawn(@worker, argument: 0, variable_count: variable_count)
+      @runtime.end(replace(edit @worker, next))
+      @task_count += 1
+    }
+    :napping => @runtime.sleep(@worker)
+    :growing_a_list => {
+      @runtime.run(@worker, :allocate(into: 2)) catch :heap_full { return }
+      @runtime.run(@worker, :store(object: 2, field: 0, from: 1))
+      @runtime.begin(@worker, :assign(into: 1, from: 2))
+    }
+    :rewriting => @runtime.begin(@worker, :store(0, turn % field_count, turn % variable_count))
+  }
+}
+
+fn phase_limit(phase: Phase, task_count: Int) -> Int {
+  // Every task but the worker has ended.
+  handshake = task_count + variable_count + 5
+  match phase {
+    :tracing => handshake + capacity * field_count
+    :quiet => handshake + capacity
+    :recording | :settling | :marking => handshake
+  }
+}
+
+test "each phase ends within the limit that it began with, whatever tasks go on doing" {
+  habits = [each(Habit.all), each(Habit.all)]
+  turns_per_step = each(1, 2)
+  var runtime = Runtime(capacity, field_count)
+  worker = runtime.start(variable_count)
+  first = allocate(edit runtime, worker, 0)
+  var crowd = Crowd { runtime, worker }, phases = List<Phase>(), steps_left = 0, turn = 0
+  loop {
+    match crowd.runtime.step_collector() {
+      :finished => break
+      :posted(phase) => {
+        phases.push(phase)
+        steps_left = phase_limit(phase, crowd.task_count)
+      }
+      // A wait counts too, since the worker has a turn after each.
+      else => steps_left -= 1
+    }
+
+    expect steps_left >= 0 and phases.size <= 5
+    for _ in 0..turns_per_step {
+      crowd.act(habits[turn % 2], turn)
+      turn += 1
+    }
+  }
+
+  expect phases == [:recording, :settling, :marking, :tracing, :quiet]
+  expect crowd.runtime.object_in(crowd.worker, 0) == first and not crowd.runtime.is_freed(first)
+}
