@@ -97,27 +97,67 @@ objects are ever reachable, but over a million ticks (test/slow_task.stet):
 So put a task to `sleep` before a long pause, or leave room for all that's allocated in two cycles.
 
 ## What's proved
-- While any task that hasn't ended has yet to acknowledge the posted phase, the collector doesn't
-  post another, trace or free.
-- The collector only ever reports waiting for a task that's awake and has yet to answer.
-- On any schedule, a task finishes a write within three more steps of its own, and an answer within
-  one step for each of its variables and one more. It's then free to go on, whatever the collector
-  and the other tasks do (proved.stet). The interruption that's reported never exceeds that bound.
+These hold for any number of objects, fields, tasks and variables, and on any schedule. The names
+are laws in proved.stet and garbage.stet, or the methods that have the claims.
 
-The proofs cover calls that return. Indexes and sums are checked at run time, as is that no freed
-slot is marked, read or written.
+**What's freed**
+- No object that a task can reach is freed, or loses its slot to another
+  (`keeps_what_is_reachable`; safety.stet says why).
+- What's unreachable when a cycle begins has been freed when it ends (`frees_garbage`).
+- The collector frees just the objects that it reports, and changes no variable and no field of an
+  object that it keeps (`Collector.step`).
+
+**Handshakes**
+- While any task that hasn't ended has yet to acknowledge the posted phase, the collector doesn't
+  post another, trace or free. Its only change to the heap is to mark what's in a sleeping task's
+  variables (`Collector.step`).
+- It only waits for a task that's awake and has yet to answer (`step_collector`).
+- A cycle finishes if the collector, and each task that it waits for, keep getting turns. No amount
+  of starting, sleeping, waking, ending, allocating or writing prevents that. A cycle has exactly
+  five phases (`count_posts`), and each has a limit that's fixed when it's posted
+  (`count_handshake`, `count_phase`). The limit covers the collector's steps, other than waits, and
+  the turns of tasks that owe an answer:
+
+  | Part | At most |
+  |-|-|
+  | Each handshake | variables + 6 for each task, or 1 for one that has ended but has yet to be checked |
+  | Then, in `tracing` | `capacity` × `field_count` |
+  | Then, in `quiet` | `capacity` |
+
+  A task that starts adds to later handshakes, and nothing limits how long a slow task takes to
+  use its turn.
+
+**Each task**
+- Neither the collector nor another task can pause or change a task that's awake
+  (`leaves_others_alone`).
+- A ready task's operation is refused only if it names a variable or a field that doesn't exist,
+  goes through an empty variable, or allocates when the heap has `capacity` objects, garbage
+  included (`begin`). Nor can a handshake get a ready task's `spawn` or `sleep` refused, or a
+  sleeping task's `wake`.
+- A task finishes a write within three more steps of its own, and an answer within one step for each
+  of its variables and one more (`count_delay`).
+- The interruption that's reported is exactly the most steps that the task has spent on one answer
+  (`count_interruption`), so it never exceeds that limit.
+
+`step_collector` never panics, and nor does `step` for one of the runtime's tasks. For the other
+calls, the proofs cover those that return. Their indexes and sums are checked at run time, as is
+that no freed slot is marked, read or written. The laws about schedules cover the calls in
+proved.stet's `Move`, so a new call has to be added there.
 
 ## What's only tested
-- **No object that a task can reach is freed.**
-- Every cycle finishes if the tasks that are waited for take steps, however others start, sleep or
-  end.
-- What's unreachable when a cycle begins is freed by its end.
-- The interruption that's reported is the true one.
+- A recorded write ends by storing what was asked, and an operation changes no other field, and no
+  other variable of its task.
+- `object_in` names the right object.
+- `run`, `catch_up` and `run_collector` take the right steps. Their loops are proved to end.
+- The numbers in "What a slow task costs".
 
-The first two are checked in every state that small runtimes can reach, under any program and any
-schedule: about 3 million states by test/every_schedule.stet, and 70 million by
-slow/every_schedule.stet, with up to three tasks or three objects. All four are checked on random
-schedules of larger ones, against a model that never frees.
+Tests also check the proved rules, apart from the proofs:
+- Random schedules run against a model that never frees (tests/model.tests).
+- Tasks that never let up run against the limits on each phase (tests/churn.tests).
+- Every state of some small runtimes is visited, with up to three tasks or three objects: about
+  6 million by test/every_schedule.stet, and 70 million by slow/every_schedule.stet. In each, no
+  reachable object has been freed, and cycles finish if only the collector and the awaited task go
+  on from there.
 
 test/large.stet runs 20 million objects and a million tasks. On one machine an operation took 15 ns,
 and a cycle took 11 ns for each object that it kept, 4 ns for each that it freed and 90 ns for each
