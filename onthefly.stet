@@ -119,7 +119,12 @@ pub fn Runtime.begin(edit self, id: TaskId, operation: Operation) fails Refusal 
 pub fn Runtime.step(edit self, id: TaskId) {
   require id.number < @roster.tasks.size
 
+  spec before = (old self).roster.tasks[id.number]
+
   claim never panics
+  claim if before.status() is :writing | :answering {
+    progress.steps_until_ready(@roster.tasks[id.number]) < progress.steps_until_ready(before)
+  }
 
   @roster.step(id, edit @heap)
 }
@@ -148,9 +153,7 @@ fn Runtime.finish(edit self, id: TaskId) {
   claim terminates
 
   while @status(id) is :writing | :answering {
-    spec busy = @roster.tasks[id.number]
-
-    decreases progress.write_steps_left(busy) + progress.answer_steps_left(busy)
+    decreases progress.steps_until_ready(@roster.tasks[id.number])
 
     @step(id)
   }

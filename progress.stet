@@ -49,6 +49,14 @@ pub spec fn turns_to_answer(task: Task, posted: Notice) -> Int {
   }
 }
 
+pub spec fn steps_until_ready(task: Task) -> Int {
+  opaque
+
+  claim result >= 0
+
+  write_steps_left(task) + answer_steps_left(task)
+}
+
 pub spec fn write_steps_left(task: Task) -> Int {
   match task.activity {
     :marking_overwritten(_, _) => 3

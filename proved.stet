@@ -129,7 +129,11 @@ pub fn count_delay(edit runtime: Runtime, id: TaskId, schedule: [Move]) -> (Int,
       if status == :writing { write_steps += 1 } else { answer_steps += 1 }
     }
 
+    spec before = runtime.roster.tasks[id.number]
     make(edit runtime, move)
+
+    // Only two moves affect a task that's busy.
+    prove move == :step(id) or move == :end(id) or runtime.roster.tasks[id.number] == before
   }
 
   (write_steps, answer_steps)

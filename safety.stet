@@ -194,6 +194,7 @@ pub proof fn promises_are_met(heap: ObjectHeap, posted: Notice) {
       if is_promised(heap, slot) { heap.is_marked(slot) }
     }
   } by {
+    // With nothing left to trace, the marks as they stand are one of the possible outcomes.
     prove could_end_as(heap, heap.marks)
   }
 }
