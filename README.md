@@ -120,7 +120,7 @@ are laws in proved.stet and garbage.stet, or the methods that have the claims.
 
   | Part | At most |
   |-|-|
-  | Each handshake | variables + 6 for each task, or 1 for one that has ended but has yet to be checked |
+  | Each handshake | variables + 6 for each task, or 1 for one that has ended |
   | Then, in `tracing` | `capacity` × `field_count` |
   | Then, in `quiet` | `capacity` |
 
@@ -155,7 +155,7 @@ Tests also check the proved rules, apart from the proofs:
 - Random schedules run against a model that never frees (tests/model.tests).
 - Tasks that never let up run against the limits on each phase (tests/churn.tests).
 - Every state of some small runtimes is visited, with up to three tasks or three objects: about
-  6 million by test/every_schedule.stet, and 70 million by slow/every_schedule.stet. In each, no
+  6.5 million by test/every_schedule.stet, and 70 million by slow/every_schedule.stet. In each, no
   reachable object has been freed, and cycles finish if only the collector and the awaited task go
   on from there.
 

@@ -30,6 +30,7 @@ pub type Runtime {
   internal readonly roster: Roster,
   internal readonly collector: Collector,
 }
+  // Every method keeps the invariant that stops a reachable object from being freed.
   claim safety.holds(@collector, @roster, @heap)
 
   // No slot is lost, so the heap is only full when it has `capacity` objects.

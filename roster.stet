@@ -24,7 +24,7 @@ pub type Roster {
   pub readonly members: List<TaskId> = [],
   pub readonly unchecked: Size = 0,
 }
-  claim @unchecked <= @members.size
+  claim @unchecked <= @members.size <= @tasks.size
   claim every id in @members { id.number < @tasks.size }
 
   // No task is left out of a handshake, or passed over while it owes an answer.
