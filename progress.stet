@@ -49,6 +49,11 @@ pub spec fn turns_to_answer(task: Task, posted: Notice) -> Int {
   }
 }
 
+pub spec fn has_had_turn(before: Task, after: Task, posted: Notice) -> Bool {
+  turns_to_answer(after, posted) + Int(before.owes_answer(posted))
+    <= turns_to_answer(before, posted)
+}
+
 pub spec fn steps_until_ready(task: Task) -> Int {
   opaque
 

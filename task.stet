@@ -7,6 +7,7 @@
 
 import ./heap { Link, ObjectHeap, Slot, empty }
 import ./phase { Notice }
+import ./progress
 import ./safety
 
 // Each number but `field` names one of the task's own variables.
@@ -174,6 +175,7 @@ pub spec fn Task.has_stayed_within_reach(
 pub fn Task.begin(edit self, operation: Operation, posted: Notice, edit heap: ObjectHeap) {
   claim safety.is_kept(old self, self, posted, old heap, heap)
   claim @has_stayed_within_reach(old self, old heap, heap)
+  claim if old @activity is :ready { progress.has_had_turn(old self, self, posted) }
 
   if @activity is not :ready { fail Refusal.not_ready(@status()) }
 
@@ -220,6 +222,7 @@ fn Task.perform(edit self, operation: Operation, edit heap: ObjectHeap) {
 pub fn Task.step(edit self, posted: Notice, edit heap: ObjectHeap) {
   claim safety.is_kept(old self, self, posted, old heap, heap)
   claim @has_stayed_within_reach(old self, old heap, heap)
+  claim if old @activity is not :asleep { progress.has_had_turn(old self, self, posted) }
 
   match @activity {
     :ready => @reach_safe_point(posted)
@@ -256,6 +259,7 @@ pub fn Task.spawn(
   require variable_count >= 1
   claim safety.is_kept(old self, self, posted, old heap, heap)
   claim @has_stayed_within_reach(old self, old heap, heap)
+  claim if old @activity is :ready { progress.has_had_turn(old self, self, posted) }
   claim if succeeds { safety.is_kept(old self, result, posted, old heap, heap) }
   claim if succeeds { result.has_stayed_within_reach(old self, old heap, heap) }
 
