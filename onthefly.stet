@@ -57,7 +57,9 @@ pub fn Runtime.new(capacity: u32, field_count: FieldCount) -> Runtime {
 // Starts a task whose variables are all empty.
 pub fn Runtime.start(edit self, variable_count: Size) -> TaskId {
   claim @status(result) == :ready and @longest_interruption(result) == 0
+  claim result.number == (old self).roster.tasks.size
   claim @roster.tasks[result.number].variable_count == variable_count
+  claim every slot in @roster.tasks[result.number].variables { slot == empty }
 
   @roster.start(variable_count)
 }
@@ -72,7 +74,11 @@ pub fn Runtime.spawn(edit self, parent: TaskId, argument: Int, variable_count: S
   claim succeeds == (before.activity is :ready and 0 <= argument < before.variables.size)
   claim if succeeds {
     child = @roster.tasks[result.number]
-    child.variable_count == variable_count and child.variables[0] == before.variables[argument]
+    result.number == (old self).roster.tasks.size
+      and child.variable_count == variable_count
+      and every at, slot in child.variables {
+        slot == if at == 0 { before.variables[argument] } else { empty }
+      }
   }
 
   claim if succeeds {
@@ -111,6 +117,9 @@ pub fn Runtime.begin(edit self, id: TaskId, operation: Operation) fails Refusal 
   // Neither the phase nor another task's answer decides whether an operation is accepted.
   claim succeeds == (before.activity is :ready and before.can_do(operation, old @heap))
   claim if succeeds { @roster.tasks[id.number].has_begun(operation, before, @heap) }
+  claim if fails {
+    @roster.tasks[id.number].variables == before.variables and identical(@heap, old @heap)
+  }
 
   @roster.begin(id, operation, edit @heap)
 }
@@ -210,6 +219,17 @@ pub fn Runtime.is_collecting(self) -> Bool { @collector.is_collecting }
 
 // The object that one of a task's variables holds, if any.
 pub fn Runtime.object_in(self, id: TaskId, variable: Int) -> Object? fails Refusal {
+  spec variables = @roster.tasks[id.number].variables
+
+  claim succeeds == (0 <= variable < variables.size)
+  claim if succeeds {
+    held = variables[variable]
+    match result {
+      none => held == empty
+      some(object) => held != empty and object == @heap.object_at(held) and not @is_freed(object)
+    }
+  }
+
   slot = @roster.task(id).get(variable)
   if slot == empty { none } else { @heap.object_at(slot) }
 }

@@ -1,6 +1,6 @@
 // Laws about whole schedules. This file is only here for its proofs, and users can't import it.
 
-part garbage
+part contents, garbage
 
 import ./heap { Link, ObjectHeap, Slot, empty }
 import ./onthefly { Operation, Runtime, TaskId }
