@@ -23,3 +23,58 @@ spec fn may_overwrite(move: Move, id: TaskId, variable: Int) -> Bool {
     :store(_, _, _) => false
   }
 }
+
+// A field keeps what it holds until a task stores to it, or its object is freed. A freed object's
+// fields count as empty, so this also says that a new object's fields are empty.
+pub fn keeps_fields(edit runtime: Runtime, move: Move, link: Link) {
+  claim if runtime.heap.has(link.slot) and not may_store(old runtime, move, link) {
+    runtime.heap.target(link) == (old runtime).heap.target(link)
+  }
+
+  make(edit runtime, move)
+}
+
+spec fn may_store(runtime: Runtime, move: Move, link: Link) -> Bool {
+  match move {
+    :begin(id, :store(object, field, _)) => runtime.roster.tasks.get(id.number) is some(task)
+      and task.variables.get(object) == link.slot
+      and field == link.field
+    :step(id) => runtime.roster.tasks.get(id.number) is some(task)
+      and task.activity is :storing(write)
+      and link == write.link()
+    else => false
+  }
+}
+
+// Begins a write, and follows any schedule until it's over. Returns whether it is. Unless the task
+// has ended, the field then holds what was asked, whatever the others stored there meanwhile.
+pub fn stores_what_was_asked(
+  edit runtime: Runtime,
+  id: TaskId,
+  object: Size,
+  field: u32,
+  from: Size,
+  schedule: [Move],
+) -> Bool {
+  require id.number < runtime.roster.tasks.size
+  spec variables = (old runtime).roster.tasks[id.number].variables
+  spec asked = Write { object: variables[object], field, target: variables[from] }
+
+  claim if succeeds and result and runtime.status(id) != :ended { asked.has_landed(runtime.heap) }
+
+  runtime.begin(id, :store(object, field, from))
+  for move in schedule {
+    invariant id.number < runtime.roster.tasks.size
+    invariant runtime.status(id) == :ended
+      or runtime.roster.tasks[id.number].has_kept_to(asked, runtime.heap)
+
+    if runtime.status(id) != :writing { break }
+    spec before = runtime.roster.tasks[id.number]
+    make(edit runtime, move)
+
+    // Only two moves affect a task that's writing.
+    prove move == :step(id) or move == :end(id) or runtime.roster.tasks[id.number] == before
+  }
+
+  runtime.status(id) != :writing
+}

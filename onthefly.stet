@@ -136,6 +136,10 @@ pub fn Runtime.step(edit self, id: TaskId) {
     progress.steps_until_ready(@roster.tasks[id.number]) < progress.steps_until_ready(before)
   }
 
+  claim if before.write_under_way() is some(write) {
+    @roster.tasks[id.number].has_kept_to(write, @heap)
+  }
+
   @roster.step(id, edit @heap)
 }
 

@@ -6,7 +6,7 @@ import ./heap { Link, ObjectHeap, Slot, empty }
 import ./onthefly { Operation, Runtime, TaskId }
 import ./progress { answer_steps_left, write_steps_left }
 import ./safety
-import ./task { Task }
+import ./task { Task, Write }
 
 // Everything that a caller can make happen. The Runtime's other calls are loops of these.
 pub type Move =

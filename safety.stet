@@ -107,7 +107,7 @@ spec fn is_write_safe(
   write: Write,
   to_mark: Slot,
 ) -> Bool {
-  link = Link { slot: write.object, field: write.field }
+  link = write.link()
   at_risk = match posted.phase {
     :settling if task.notice.phase == :settling => heap.target(link)
     :marking | :tracing => heap.original(link)

@@ -43,6 +43,9 @@ pub Refusal is Shown {
 
 pub data Write { object: Slot, field: u32, target: Slot }
 
+pub spec fn Write.link(self) -> Link { Link { slot: @object, field: @field } }
+pub spec fn Write.has_landed(self, heap: ObjectHeap) -> Bool { heap.target(@link()) == @target }
+
 // What the task's next step will do.
 pub type Activity =
   | ready
@@ -123,6 +126,18 @@ pub spec fn Task.has_begun(self, operation: Operation, before: Task, heap: Objec
         and heap.target(Link { slot: @held(object), field: at }) == @held(from)
     }
   }
+}
+
+pub spec fn Task.write_under_way(self) -> Write? {
+  match @activity {
+    :marking_overwritten(write, _) | :marking_target(write) | :storing(write) => write
+    :ready | :answering | :asleep | :ended => none
+  }
+}
+
+// Whether a write is still under way, or else has been stored.
+pub spec fn Task.has_kept_to(self, write: Write, heap: ObjectHeap) -> Bool {
+  if @write_under_way() is some(current) { current == write } else { write.has_landed(heap) }
 }
 
 spec fn Task.held(self, variable: Int) -> Slot { @variables.get(variable) else empty }
