@@ -84,6 +84,19 @@ pub fn leaves_others_alone(edit runtime: Runtime, move: Move, id: TaskId) {
   make(edit runtime, move)
 }
 
+// A task falls asleep, wakes or ends only by the call that asks for that. So one that stops writing
+// or answering has finished, and a sleeper is never waited for unless its caller woke it.
+pub fn sleeps_and_ends_only_when_asked(edit runtime: Runtime, move: Move, id: TaskId) {
+  require id.number < runtime.roster.tasks.size
+  spec before = (old runtime).status(id)
+
+  claim (runtime.status(id) == :ended) == (before == :ended or move == :end(id))
+  claim if runtime.status(id) == :asleep { before == :asleep or move == :sleep(id) }
+  claim if before == :asleep and runtime.status(id) is not :asleep | :ended { move == :wake(id) }
+
+  make(edit runtime, move)
+}
+
 // Follows any schedule, and counts the most steps in a row that a task spends on answering. The
 // report is exactly that, unless it was already higher.
 pub fn count_interruption(edit runtime: Runtime, id: TaskId, schedule: [Move]) -> Int {

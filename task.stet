@@ -72,6 +72,10 @@ pub type Task {
   claim @interruption <= @marked_count <= @variables.size <= @variable_count
   claim @activity is :ended or @variables.size == @variable_count
   claim @interruption <= @longest_interruption <= @variable_count + 1
+  claim every pub method except [sleep, wake, end] {
+    (@activity is :asleep) == (old @activity is :asleep)
+      and (@activity is :ended) == (old @activity is :ended)
+  }
 
 pub fn Task.new(variable_count: Size, notice: Notice) -> Task {
   Task { variable_count, variables: List.filled(variable_count, empty), notice }
