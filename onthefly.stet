@@ -71,7 +71,15 @@ pub fn Runtime.spawn(edit self, parent: TaskId, argument: Int, variable_count: S
   require variable_count >= 1
 
   spec before = (old self).roster.tasks[parent.number]
+  spec status = before.status()
+
   claim succeeds == (before.activity is :ready and 0 <= argument < before.variables.size)
+  claim if status != :ready {
+    fails :not_ready(status)
+  } else {
+    succeeds or fails :no_such_variable(argument)
+  }
+
   claim if succeeds {
     child = @roster.tasks[result.number]
     result.number == (old self).roster.tasks.size
@@ -90,16 +98,26 @@ pub fn Runtime.spawn(edit self, parent: TaskId, argument: Int, variable_count: S
 
 // Puts a ready task to sleep. It keeps its objects, and the collector answers for it.
 pub fn Runtime.sleep(edit self, id: TaskId) fails Refusal {
-  claim succeeds == ((old self).status(id) == :ready)
-  claim if succeeds { @status(id) == :asleep }
+  spec status = (old self).status(id)
+
+  claim if status == :ready {
+    succeeds and @status(id) == :asleep
+  } else {
+    fails :not_ready(status)
+  }
 
   @roster.sleep(id)
 }
 
 // Wakes a sleeping task, at once. If it owes an answer, it gives that before any operation.
 pub fn Runtime.wake(edit self, id: TaskId) fails Refusal {
-  claim succeeds == ((old self).status(id) == :asleep)
-  claim if succeeds { @status(id) is :ready | :answering }
+  spec status = (old self).status(id)
+
+  claim if status == :asleep {
+    succeeds and @status(id) is :ready | :answering
+  } else {
+    fails :not_asleep(status)
+  }
 
   @roster.wake(id)
 }
@@ -117,8 +135,10 @@ pub fn Runtime.begin(edit self, id: TaskId, operation: Operation) fails Refusal 
   // Neither the phase nor another task's answer decides whether an operation is accepted.
   claim succeeds == (before.activity is :ready and before.can_do(operation, old @heap))
   claim if succeeds { @roster.tasks[id.number].has_begun(operation, before, @heap) }
-  claim if fails {
-    @roster.tasks[id.number].variables == before.variables and identical(@heap, old @heap)
+  claim if fails refusal {
+    before.is_rightly_refused(operation, refusal, old @heap)
+      and @roster.tasks[id.number].variables == before.variables
+      and identical(@heap, old @heap)
   }
 
   @roster.begin(id, operation, edit @heap)
@@ -225,13 +245,13 @@ pub fn Runtime.is_collecting(self) -> Bool { @collector.is_collecting }
 pub fn Runtime.object_in(self, id: TaskId, variable: Int) -> Object? fails Refusal {
   spec variables = @roster.tasks[id.number].variables
 
-  claim succeeds == (0 <= variable < variables.size)
-  claim if succeeds {
-    held = variables[variable]
-    match result {
+  claim if variables.get(variable) is some(held) {
+    succeeds and match result {
       none => held == empty
       some(object) => held != empty and object == @heap.object_at(held) and not @is_freed(object)
     }
+  } else {
+    fails :no_such_variable(variable)
   }
 
   slot = @roster.task(id).get(variable)

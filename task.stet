@@ -112,6 +112,35 @@ pub spec fn Task.can_do(self, operation: Operation, heap: ObjectHeap) -> Bool {
   }
 }
 
+// Whether a refusal gives a reason that's true of this operation.
+pub spec fn Task.is_rightly_refused(
+  self,
+  operation: Operation,
+  refusal: Refusal,
+  heap: ObjectHeap,
+) -> Bool {
+  if @activity is not :ready { return refusal == :not_ready(@status()) }
+  match refusal {
+    :not_ready(_) | :not_asleep(_) => false
+    :no_such_variable(variable) => operation.names(variable) and not @has_variable(variable)
+    :no_such_field(field) => operation is :load(_, _, named) | :store(_, named, _)
+      and field == named
+      and not 0 <= field < heap.field_count
+    :empty_variable(variable) => operation is :load(_, object, _) | :store(object, _, _)
+      and variable == object
+      and @variables.get(object) == empty
+    :heap_full => operation is :allocate(_) and heap.object_count() == heap.capacity
+  }
+}
+
+spec fn Operation.names(self, variable: Int) -> Bool {
+  match self {
+    :allocate(only) | :clear(only) => variable == only
+    :assign(first, second) | :load(first, second, _) | :store(first, _, second) =>
+      variable == first or variable == second
+  }
+}
+
 spec fn Task.has_variable(self, variable: Int) -> Bool { 0 <= variable < @variable_count }
 
 // Whether an operation has had its effect, or is a write that's now under way.
