@@ -7,7 +7,7 @@
 pub module
 
 import ./collector { Collector }
-import ./heap { ObjectHeap, empty }
+import ./heap { Link, ObjectHeap, empty }
 import ./phase { Notice }
 import ./progress
 import ./roster { Roster }
@@ -152,6 +152,7 @@ pub fn Runtime.step(edit self, id: TaskId) {
   spec before = (old self).roster.tasks[id.number]
 
   claim never panics
+  claim @has_only_stepped(id, old self)
   claim if before.status() is :writing | :answering {
     progress.steps_until_ready(@roster.tasks[id.number]) < progress.steps_until_ready(before)
   }
@@ -165,6 +166,9 @@ pub fn Runtime.step(edit self, id: TaskId) {
 
 // Steps a task until it has finished any write and answered any handshake that's posted.
 pub fn Runtime.catch_up(edit self, id: TaskId) {
+  claim if (old self).status(id) is not :asleep | :ended { @is_caught_up(id) }
+  claim @has_only_stepped(id, old self)
+
   @step(id)
   @finish(id)
 }
@@ -172,6 +176,13 @@ pub fn Runtime.catch_up(edit self, id: TaskId) {
 // Has a task do a whole operation with nothing in between, and leaves it ready for another. It
 // first finishes whatever it was in the middle of.
 pub fn Runtime.run(edit self, id: TaskId, operation: Operation) fails Refusal {
+  spec before = (old self).roster.tasks[id.number]
+  spec is_awake = before.activity is not :asleep | :ended
+
+  claim succeeds == (is_awake and before.can_do(operation, old @heap))
+  claim if succeeds { @roster.tasks[id.number].has_begun(operation, before, @heap) }
+  claim if is_awake { @is_caught_up(id) }
+
   @finish(id)
   @begin(id, operation) catch refusal {
     @finish(id)
@@ -184,9 +195,14 @@ pub fn Runtime.run(edit self, id: TaskId, operation: Operation) fails Refusal {
 fn Runtime.finish(edit self, id: TaskId) {
   require id.number < @roster.tasks.size
 
+  spec was_busy = (old self).status(id) is :writing | :answering
+
   claim terminates
+  claim if was_busy { @is_caught_up(id) } else { identical(self, old self) }
+  claim @has_only_stepped(id, old self)
 
   while @status(id) is :writing | :answering {
+    invariant @has_only_stepped(id, old self)
     decreases progress.steps_until_ready(@roster.tasks[id.number])
 
     @step(id)
@@ -200,9 +216,7 @@ pub fn Runtime.step_collector(edit self) -> CollectorStep {
   // Each step brings the end of the phase nearer, unless it waits for a task that can answer.
   claim match result {
     :posted(_) | :finished => true
-    :waiting_for(id) => identical(self, old self)
-      and @roster.tasks[id.number].owes_answer(@roster.posted)
-      and @roster.tasks[id.number].activity is not :asleep
+    :waiting_for(id) => identical(self, old self) and @is_awaited(id)
     else => @work_left() < (old self).work_left()
   }
 
@@ -213,6 +227,10 @@ pub fn Runtime.step_collector(edit self) -> CollectorStep {
 // for, or none if it finished.
 pub fn Runtime.run_collector(edit self) -> TaskId? {
   claim terminates
+  claim match result {
+    some(id) => @is_awaited(id)
+    none => not @is_collecting()
+  }
 
   loop {
     decreases (@posts_left(), @work_left())
@@ -262,6 +280,31 @@ pub fn Runtime.is_freed(self, object: Object) -> Bool { @heap.is_freed(object) }
 
 // How many objects have been allocated and not freed.
 pub fn Runtime.object_count(self) -> Int { @heap.object_count() }
+
+spec fn Runtime.is_awaited(self, id: TaskId) -> Bool {
+  @roster.tasks.get(id.number) is some(awaited)
+    and awaited.owes_answer(@roster.posted)
+    and awaited.activity is not :asleep
+}
+
+spec fn Runtime.is_caught_up(self, id: TaskId) -> Bool {
+  @roster.tasks.get(id.number) is some(own)
+    and own.activity is :ready
+    and not own.owes_answer(@roster.posted)
+}
+
+// Whether all that can have happened is that a task got on with its write or its answer.
+spec fn Runtime.has_only_stepped(self, id: TaskId, before: Runtime) -> Bool {
+  before.roster.tasks.get(id.number) is some(was)
+    and @roster.tasks.get(id.number) is some(now)
+    and @roster.tasks == before.roster.tasks.with_item_at(id.number, now)
+    and (now.variables, now.variable_count) == (was.variables, was.variable_count)
+    and (@collector, @roster.posted) == (before.collector, before.roster.posted)
+    and @heap.numbers == before.heap.numbers
+    and every link: Link {
+      now.target_after_write(@heap, link) == was.target_after_write(before.heap, link)
+    }
+}
 
 internal spec fn Runtime.work_left(self) -> Int { progress.work_left(@collector, @roster, @heap) }
 internal spec fn Runtime.posts_left(self) -> Int { progress.posts_left(@collector, @roster.posted) }

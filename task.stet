@@ -173,6 +173,12 @@ pub spec fn Task.has_kept_to(self, write: Write, heap: ObjectHeap) -> Bool {
   if @write_under_way() is some(current) { current == write } else { write.has_landed(heap) }
 }
 
+// What a field will hold once the task has finished any write, if nobody else stores there.
+pub spec fn Task.target_after_write(self, heap: ObjectHeap, link: Link) -> Slot {
+  if @write_under_way() is some(write) and write.link() == link { return write.target }
+  heap.target(link)
+}
+
 spec fn Task.held(self, variable: Int) -> Slot { @variables.get(variable) else empty }
 
 // Whether a slot is in one of the task's variables, or its write has yet to mark or store it.

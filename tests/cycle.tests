@@ -104,3 +104,17 @@ test "a task that only retries on a full heap lets the collector make room" {
   third = allocate(edit runtime, id, 0)
   expect third != first and runtime.is_freed(first) and not runtime.is_freed(third)
 }
+
+test "`run` first finishes the write and the answer that its task was in the middle of" {
+  var runtime = Runtime(capacity: 1, field_count: 1)
+  id = runtime.start(2)
+  object = allocate(edit runtime, id, 0)
+  phase = each(Phase.all)
+  advance_to(edit runtime, phase)
+  runtime.begin(id, :store(object: 0, field: 0, from: 0))
+  for _ in 0..each(0..7) { runtime.step(id) }
+
+  runtime.run(id, :load(into: 1, object: 0, field: 0))
+  expect runtime.object_in(id, 1) == object
+  expect runtime.status(id) == :ready and runtime.phase_of(id) == phase
+}
