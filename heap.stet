@@ -176,13 +176,16 @@ pub fn ObjectHeap.allocate(edit self, mark: Mark) -> Slot? {
   }
 
   slot = @vacant_slots.pop() else { try @add_slot() }
-  @allocation_count += 1
+  @allocation_count = @next_number()
   @marks[slot] = mark
   @numbers[slot] = @allocation_count
   first = @first_field(slot)
   @fields[first..first + @field_count].fill(empty)
   slot
 }
+
+// This overflows after 2^63 allocations, which is the one panic that an operation can reach.
+fn ObjectHeap.next_number(self) -> Int { @allocation_count + 1 }
 
 fn ObjectHeap.add_slot(edit self) -> Slot? {
   if @last_slot() == @capacity { return none }

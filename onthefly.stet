@@ -56,6 +56,7 @@ pub fn Runtime.new(capacity: u32, field_count: FieldCount) -> Runtime {
 
 // Starts a task whose variables are all empty.
 pub fn Runtime.start(edit self, variable_count: Size) -> TaskId {
+  claim never panics
   claim @status(result) == :ready and @longest_interruption(result) == 0
   claim result.number == (old self).roster.tasks.size
   claim @roster.tasks[result.number].variable_count == variable_count
@@ -68,11 +69,12 @@ pub fn Runtime.start(edit self, variable_count: Size) -> TaskId {
 // finds that in its variable 0, and this is how tasks come to share objects.
 pub fn Runtime.spawn(edit self, parent: TaskId, argument: Int, variable_count: Size) -> TaskId
     fails Refusal {
-  require variable_count >= 1
+  require parent.number < @roster.tasks.size, variable_count >= 1
 
   spec before = (old self).roster.tasks[parent.number]
   spec status = before.status()
 
+  claim never panics
   claim succeeds == (before.activity is :ready and 0 <= argument < before.variables.size)
   claim if status != :ready {
     fails :not_ready(status)
@@ -98,8 +100,11 @@ pub fn Runtime.spawn(edit self, parent: TaskId, argument: Int, variable_count: S
 
 // Puts a ready task to sleep. It keeps its objects, and the collector answers for it.
 pub fn Runtime.sleep(edit self, id: TaskId) fails Refusal {
+  require id.number < @roster.tasks.size
+
   spec status = (old self).status(id)
 
+  claim never panics
   claim if status == :ready {
     succeeds and @status(id) == :asleep
   } else {
@@ -111,8 +116,11 @@ pub fn Runtime.sleep(edit self, id: TaskId) fails Refusal {
 
 // Wakes a sleeping task, at once. If it owes an answer, it gives that before any operation.
 pub fn Runtime.wake(edit self, id: TaskId) fails Refusal {
+  require id.number < @roster.tasks.size
+
   spec status = (old self).status(id)
 
+  claim never panics
   claim if status == :asleep {
     succeeds and @status(id) is :ready | :answering
   } else {
@@ -124,13 +132,23 @@ pub fn Runtime.wake(edit self, id: TaskId) fails Refusal {
 
 // Ends a task, whatever it's doing, and drops its variables and any unfinished write. Its longest
 // interruption can still be read.
-pub fn Runtime.end(edit self, id: TaskId) { @roster.end(id) }
+pub fn Runtime.end(edit self, id: TaskId) {
+  require id.number < @roster.tasks.size
+
+  claim never panics
+
+  @roster.end(id)
+}
 
 // Has a ready task take the first step of an operation. Afterward it may have a write to finish or
 // a handshake to answer, and `step` takes those steps. An operation that's refused changes no
 // variable or object, but the task still notices a handshake.
 pub fn Runtime.begin(edit self, id: TaskId, operation: Operation) fails Refusal {
+  require id.number < @roster.tasks.size
+
   spec before = (old self).roster.tasks[id.number]
+
+  claim never panics except [ObjectHeap.next_number]
 
   // Neither the phase nor another task's answer decides whether an operation is accepted.
   claim succeeds == (before.activity is :ready and before.can_do(operation, old @heap))
@@ -166,6 +184,9 @@ pub fn Runtime.step(edit self, id: TaskId) {
 
 // Steps a task until it has finished any write and answered any handshake that's posted.
 pub fn Runtime.catch_up(edit self, id: TaskId) {
+  require id.number < @roster.tasks.size
+
+  claim never panics
   claim if (old self).status(id) is not :asleep | :ended { @is_caught_up(id) }
   claim @has_only_stepped(id, old self)
 
@@ -176,9 +197,12 @@ pub fn Runtime.catch_up(edit self, id: TaskId) {
 // Has a task do a whole operation with nothing in between, and leaves it ready for another. It
 // first finishes whatever it was in the middle of.
 pub fn Runtime.run(edit self, id: TaskId, operation: Operation) fails Refusal {
+  require id.number < @roster.tasks.size
+
   spec before = (old self).roster.tasks[id.number]
   spec is_awake = before.activity is not :asleep | :ended
 
+  claim never panics except [ObjectHeap.next_number]
   claim succeeds == (is_awake and before.can_do(operation, old @heap))
   claim if succeeds { @roster.tasks[id.number].has_begun(operation, before, @heap) }
   claim if is_awake { @is_caught_up(id) }
@@ -226,6 +250,7 @@ pub fn Runtime.step_collector(edit self) -> CollectorStep {
 // Steps the collector until it finishes a cycle or has to wait. Returns the task that it's waiting
 // for, or none if it finished.
 pub fn Runtime.run_collector(edit self) -> TaskId? {
+  claim never panics
   claim terminates
   claim match result {
     some(id) => @is_awaited(id)
@@ -261,8 +286,11 @@ pub fn Runtime.is_collecting(self) -> Bool { @collector.is_collecting }
 
 // The object that one of a task's variables holds, if any.
 pub fn Runtime.object_in(self, id: TaskId, variable: Int) -> Object? fails Refusal {
+  require id.number < @roster.tasks.size
+
   spec variables = @roster.tasks[id.number].variables
 
+  claim never panics
   claim if variables.get(variable) is some(held) {
     succeeds and match result {
       none => held == empty
