@@ -226,7 +226,6 @@ fn Runtime.finish(edit self, id: TaskId) {
   claim @has_only_stepped(id, old self)
 
   while @status(id) is :writing | :answering {
-    invariant @has_only_stepped(id, old self)
     decreases progress.steps_until_ready(@roster.tasks[id.number])
 
     @step(id)

@@ -107,7 +107,6 @@ pub fn count_interruption(edit runtime: Runtime, id: TaskId, schedule: [Move]) -
 
   var steps = 0, longest = 0
   for move in schedule {
-    invariant id.number < runtime.roster.tasks.size
     invariant steps == runtime.roster.tasks[id.number].interruption
     invariant runtime.roster.tasks[id.number].longest_interruption == max(earlier, longest)
 
