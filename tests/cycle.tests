@@ -118,3 +118,16 @@ test "`run` first finishes the write and the answer that its task was in the mid
   expect runtime.object_in(id, 1) == object
   expect runtime.status(id) == :ready and runtime.phase_of(id) == phase
 }
+
+test "every task can be answering at once, and then any of them can go on without the rest" {
+  var runtime = Runtime(capacity: 1, field_count: 1)
+  ids = List.filled_by(3, _ => runtime.start(2))
+  advance_to(edit runtime, each(Phase.all))
+  for id in ids { runtime.begin(id, :clear(0)) }
+  expect ids.all(id => runtime.status(id) == :answering)
+
+  first = ids[each(0..3)]
+  for _ in 0..3 { runtime.step(first) }
+  expect runtime.begin(first, :allocate(0)) succeeds
+  expect ids.count(id => runtime.status(id) == :answering) == 2
+}

@@ -100,3 +100,17 @@ test "a task that's asleep or has ended does nothing" {
   expect runtime.wake(id) fails :not_asleep(:ended)
   expect runtime.object_count() == 0
 }
+
+test "a slow task decides whether a sleeper's variables are marked for it, but not its limit" {
+  var runtime = Runtime(capacity: 0, field_count: 1)
+  sleeper = runtime.start(1000)
+  runtime.sleep(sleeper)
+  has_slow_task = each(false, true)
+  if has_slow_task { _ = runtime.start(0) }
+  advance_to(edit runtime, :marking)
+  for _ in 0..1001 { _ = runtime.step_collector() }
+
+  runtime.wake(sleeper)
+  runtime.catch_up(sleeper)
+  expect runtime.longest_interruption(sleeper) == if has_slow_task { 1001 } else { 0 }
+}
