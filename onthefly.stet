@@ -160,6 +160,7 @@ pub fn Runtime.begin(edit self, id: TaskId, operation: Operation) fails Refusal 
   // Neither the phase nor another task's answer decides whether an operation is accepted.
   claim succeeds == (before.activity is :ready and before.can_do(operation, old @heap))
   claim if succeeds { @roster.tasks[id.number].has_begun(operation, before, @heap) }
+  claim @object_count() == (old self).object_count() + Int(succeeds and operation is :allocate(_))
   claim if fails refusal {
     before.is_rightly_refused(operation, refusal, old @heap)
       and @roster.tasks[id.number].variables == before.variables
