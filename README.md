@@ -2,9 +2,10 @@
 
 An on-the-fly garbage collector for simulated tasks, after Doligez, Leroy and Gonthier. It changes
 phase through a separate handshake with each task, so there is never a moment when all of them are
-stopped. A slow task never pauses another, but it does delay the collector, and so the others can
-run out of room (see "What a slow task costs"). Nothing runs by itself: you choose who takes each
-step, so you can try any interleaving and repeat it exactly.
+stopped. Several can be answering at once, but none waits for another, or for the collector. A slow
+task does delay the collector, and so the others can run out of room (see "What a slow task costs").
+Nothing runs by itself: you choose who takes each step, so you can try any interleaving and repeat
+it exactly.
 
 Add it to a program with `stet add DIR local/onthefly`, where DIR is this folder.
 
@@ -79,7 +80,7 @@ one object, allocating one and starting a task are each one indivisible step. Ev
 all at once, so weak memory ordering isn't simulated.
 
 ## What a slow task costs
-The others are unaffected only while the heap has room. A cycle waits for each task five times, and
+The others keep running only while the heap has room. A cycle waits for each task five times, and
 frees nothing until the last of those. If the heap fills meanwhile, every allocation fails with
 `:heap_full`, however much of the heap is garbage. A task that stays awake and never takes a step
 stops all freeing for good.
@@ -98,7 +99,7 @@ So put a task to `sleep` before a long pause, or leave room for all that's alloc
 
 ## What's proved
 These hold for any number of objects, fields, tasks and variables, and on any schedule. The names
-are laws in proved.stet and garbage.stet, or the methods that have the claims.
+are laws in proved.stet, contents.stet and garbage.stet, or the methods that have the claims.
 
 **What's freed**
 - No object that a task can reach is freed, or loses its slot to another
@@ -106,6 +107,15 @@ are laws in proved.stet and garbage.stet, or the methods that have the claims.
 - What's unreachable when a cycle begins has been freed when it ends (`frees_garbage`).
 - The collector frees just the objects that it reports, and changes no variable and no field of an
   object that it keeps (`Collector.step`).
+
+**What a task holds**
+- A variable keeps its object until its own task overwrites it or ends (`keeps_variables`), and
+  `object_in` names that object. A new task's variables are empty, but for a spawn's argument.
+- A field keeps its object until a task stores to it or it's freed, and a new object's fields are
+  empty (`keeps_fields`). A write ends by storing what was asked, unless its task is ended first
+  (`stores_what_was_asked`).
+- Any other operation that's accepted has its effect at once. One that's refused changes no variable
+  and no object (`begin`).
 
 **Handshakes**
 - While any task that hasn't ended has yet to acknowledge the posted phase, the collector doesn't
@@ -129,26 +139,36 @@ are laws in proved.stet and garbage.stet, or the methods that have the claims.
 
 **Each task**
 - Neither the collector nor another task can pause or change a task that's awake
-  (`leaves_others_alone`).
+  (`leaves_others_alone`). A task sleeps, wakes and ends only by the call that asks for that
+  (`sleeps_and_ends_only_when_asked`).
 - A ready task's operation is refused only if it names a variable or a field that doesn't exist,
   goes through an empty variable, or allocates when the heap has `capacity` objects, garbage
   included (`begin`). Nor can a handshake get a ready task's `spawn` or `sleep` refused, or a
-  sleeping task's `wake`.
+  sleeping task's `wake`. The reason that each of those gives for a refusal is true.
 - A task finishes a write within three more steps of its own, and an answer within one step for each
   of its variables and one more (`count_delay`).
 - The interruption that's reported is exactly the most steps that the task has spent on one answer
   (`count_interruption`), so it never exceeds that limit.
+- A `step` is a fixed amount of work, and marks at most one object. `begin`, `sleep` and `wake` are
+  fixed amounts too, except that an allocation grows with `field_count`. A `spawn` grows only with
+  the new task's variables. That's by Stet's count of work, which isn't time: a call that has to
+  enlarge one of the runtime's lists takes longer.
 
-`step_collector` never panics, and nor does `step` for one of the runtime's tasks. For the other
-calls, the proofs cover those that return. Their indexes and sums are checked at run time, as is
-that no freed slot is marked, read or written. The laws about schedules cover the calls in
-proved.stet's `Move`, so a new call has to be added there.
+**Taking many steps**
+- `catch_up` and `run` leave a task that's awake ready, and owing no answer. `run`'s operation is
+  refused only if the task isn't awake or `begin`'s reasons apply, and otherwise has its effect.
+- `run_collector` returns a task that's awake and has yet to answer, or else leaves no cycle under
+  way.
+
+No call that manages tasks or takes steps panics, and nor does `object_in`, given one of the
+runtime's own tasks and enough memory. The exceptions are a `spawn` of no variables, and the 2^63rd
+allocation. The laws about schedules cover the calls in proved.stet's `Move`, so a new call has to
+be added there.
 
 ## What's only tested
-- A recorded write ends by storing what was asked, and an operation changes no other field, and no
-  other variable of its task.
-- `object_in` names the right object.
-- `run`, `catch_up` and `run_collector` take the right steps. Their loops are proved to end.
+- Which objects a write marks in each phase. It's proved to mark enough.
+- `run` and `run_collector` do no more than the single steps that they stand for, and
+  `run_collector` begins a cycle if none is under way. Only hand-written schedules test that.
 - The numbers in "What a slow task costs".
 
 Tests also check the proved rules, apart from the proofs:
