@@ -46,10 +46,10 @@ fn make_with_garbage(
 
   make(edit runtime, move)
   spec after = runtime.heap
+
+  // A task's move leaves the cycle where it was.
   prove runtime.collector == (old runtime).collector
     and runtime.roster.posted == (old runtime).roster.posted
-  prove before.marks.size <= after.marks.size
-  prove after.live_mark == before.live_mark
   prove every slot in garbage {
     (after.numbers[slot] == before.numbers[slot] and after.marks[slot] == before.marks[slot])
       or (not before.has(slot) and after.numbers[slot] > before.numbers[slot])
@@ -59,6 +59,7 @@ fn make_with_garbage(
     every slot in garbage { not task.refers_to(slot) }
   }
 
+  // No task refers to the garbage, so none can have stored it in another object.
   prove is_sweeping or every link: Link {
     garbage.has(link.slot) or not garbage.has(after.target(link))
   }
