@@ -149,10 +149,8 @@ are laws in proved.stet, contents.stet and garbage.stet, or the methods that hav
   of its variables and one more (`count_delay`).
 - The interruption that's reported is exactly the most steps that the task has spent on one answer
   (`count_interruption`), so it never exceeds that limit.
-- A `step` is a fixed amount of work, and marks at most one object. `begin`, `sleep` and `wake` are
-  fixed amounts too, except that an allocation grows with `field_count`. A `spawn` grows only with
-  the new task's variables. That's by Stet's count of work, which isn't time: a call that has to
-  enlarge one of the runtime's lists takes longer.
+- A `step` marks at most one object. Nothing proves or tests that it does no other work that grows
+  with the heap, though it has no loop.
 
 **Taking many steps**
 - `catch_up` and `run` leave a task that's awake ready, and owing no answer. `run`'s operation is

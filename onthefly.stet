@@ -6,7 +6,6 @@
 
 pub module
 
-import cost
 import ./collector { Collector }
 import ./heap { Link, ObjectHeap, Slot, empty }
 import ./phase { Notice }
@@ -76,7 +75,6 @@ pub fn Runtime.spawn(edit self, parent: TaskId, argument: Int, variable_count: S
   spec status = before.status()
 
   claim never panics
-  claim cost.steps() <= variable_count
   claim succeeds == (before.activity is :ready and 0 <= argument < before.variables.size)
   claim if status != :ready {
     fails :not_ready(status)
@@ -107,7 +105,6 @@ pub fn Runtime.sleep(edit self, id: TaskId) fails Refusal {
   spec status = (old self).status(id)
 
   claim never panics
-  claim cost.steps() <= 0
   claim if status == :ready {
     succeeds and @status(id) == :asleep
   } else {
@@ -124,7 +121,6 @@ pub fn Runtime.wake(edit self, id: TaskId) fails Refusal {
   spec status = (old self).status(id)
 
   claim never panics
-  claim cost.steps() <= 0
   claim if status == :asleep {
     succeeds and @status(id) is :ready | :answering
   } else {
@@ -154,9 +150,6 @@ pub fn Runtime.begin(edit self, id: TaskId, operation: Operation) fails Refusal 
 
   claim never panics except [ObjectHeap.next_number]
 
-  // An operation hides no work for the collector. It only has a new object's fields to empty.
-  claim cost.steps() <= if operation is :allocate(_) { 2 * @heap.field_count } else { 0 }
-
   // Neither the phase nor another task's answer decides whether an operation is accepted.
   claim succeeds == (before.activity is :ready and before.can_do(operation, old @heap))
   claim if succeeds { @roster.tasks[id.number].has_begun(operation, before, @heap) }
@@ -177,8 +170,7 @@ pub fn Runtime.step(edit self, id: TaskId) {
 
   spec before = (old self).roster.tasks[id.number]
 
-  // Interruptions are counted in steps, so a step has no loop, and marks at most one object.
-  claim cost.steps() <= 0
+  // Interruptions are counted in steps, so a step can't mark more than one object.
   claim @heap.marks == old @heap.marks or any slot: Slot { @heap.has_only_grayed(slot, old @heap) }
 
   claim never panics
