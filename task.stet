@@ -1,5 +1,5 @@
 // One simulated task. Each of its steps reads or writes at most one field, or marks one object, so
-// the collector and the other tasks can run between any two of those.
+// the collector and the other tasks can run between any two of those. The exception is in `set`.
 //
 // A task looks for a new notice only at a safe point, which follows each operation. So it never
 // answers in the middle of a write, and it runs an operation between any two answers, however
@@ -249,12 +249,15 @@ fn Task.perform(edit self, operation: Operation, edit heap: ObjectHeap) {
   match operation {
     :allocate(into) => {
       _ = @get(into)
-      @variables[into] = heap.allocate(@notice.birth_mark) else fail Refusal.heap_full
+      slot = heap.allocate(@notice.birth_mark) else fail Refusal.heap_full
+      @set(into, slot, edit heap)
     }
-    :assign(into, from) => @set(into, @get(from))
-    :clear(variable) => @set(variable, empty)
-    :load(into, object, field) =>
-      @set(into, heap.load(@object_in(object), checked_field(heap, field)))
+    :assign(into, from) => @set(into, @get(from), edit heap)
+    :clear(variable) => @set(variable, empty, edit heap)
+    :load(into, object, field) => {
+      slot = heap.load(@object_in(object), checked_field(heap, field))
+      @set(into, slot, edit heap)
+    }
     :store(object, field, from) => {
       write = Write {
         object: @object_in(object),
@@ -300,6 +303,16 @@ pub fn Task.step(edit self, posted: Notice, edit heap: ObjectHeap) {
     }
     :asleep | :ended => {}
   }
+}
+
+// Takes one step for a task that's awake and owes an answer. It's the collector's step, so it isn't
+// an interruption, and a ready task stays ready.
+pub fn Task.stand_in(edit self, posted: Notice, edit heap: ObjectHeap) {
+  require @owes_answer(posted), @activity is not :asleep
+
+  if @status() == :writing { return @step(posted, edit heap) }
+  @work_on_answer(posted, edit heap)
+  if not @owes_answer(posted) { @activity = :ready }
 }
 
 // Makes a task in the posted phase, whose first variable holds what one of this task's does.
@@ -359,7 +372,7 @@ fn Task.reach_safe_point(edit self, posted: Notice) {
 }
 
 // Marks one variable if the notice asks for that and any are left, and otherwise answers. The
-// collector calls this for a task that's asleep.
+// collector calls this directly for a task that's asleep.
 pub fn Task.work_on_answer(edit self, posted: Notice, edit heap: ObjectHeap) {
   claim if @activity is :asleep and (old self).owes_answer(posted) {
     safety.is_kept(old self, self, posted, old heap, heap)
@@ -377,9 +390,13 @@ pub fn Task.work_on_answer(edit self, posted: Notice, edit heap: ObjectHeap) {
 
 fn Task.is_strict(self) -> Bool { @notice.phase.barrier == :strict }
 
-fn Task.set(edit self, variable: Int, slot: Slot) {
+fn Task.set(edit self, variable: Int, slot: Slot, edit heap: ObjectHeap) {
   _ = @get(variable)
   @variables[variable] = slot
+
+  // The collector has stood in and marked this variable, and nobody will look at it again. Marking
+  // in the same step hides no race, since nothing is freed until this task has answered.
+  if variable < @marked_count { heap.mark(slot) }
 }
 
 fn Task.object_in(self, variable: Int) -> Slot {

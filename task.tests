@@ -101,3 +101,45 @@ test "a task whose allocation fails still sees the notice" {
   expect task.begin(:allocate(0), marking_notice, edit heap) fails :heap_full
   expect task.status() == :answering
 }
+
+test "standing in for a ready task marks its variables and answers, and it stays ready" {
+  var (heap, task) = white_world(:settling)
+  for marked in [1, 3] {
+    task.stand_in(marking_notice, edit heap)
+    expect heap.gray.last() == Slot(marked) and task.owes_answer(marking_notice)
+    expect task.status() == :ready
+  }
+
+  task.stand_in(marking_notice, edit heap)
+  expect task.notice == marking_notice and task.status() == :ready
+  expect task.variables == [1, 3] and task.longest_interruption == 0
+}
+
+test "standing in for a write or an answer does what the task would, whoever takes which step" {
+  var (heap, task) = white_world(:settling)
+  task.begin(:store(0, 0, 1), marking_notice, edit heap)
+  var alone = copy task, heap_alone = copy heap, own_answer_steps = 0
+  for _ in 0..6 {
+    alone.step(marking_notice, edit heap_alone)
+    if each(false, true) {
+      task.stand_in(marking_notice, edit heap)
+    } else {
+      if task.status() == :answering { own_answer_steps += 1 }
+      task.step(marking_notice, edit heap)
+    }
+
+    expect (task.activity, task.notice) == (alone.activity, alone.notice)
+    expect (heap.gray, heap.fields) == (heap_alone.gray, heap_alone.fields)
+  }
+
+  expect task.status() == :ready and task.longest_interruption == own_answer_steps
+}
+
+test "an object is marked as it goes into a variable that's been marked, and into no other" {
+  var (heap, task) = white_world(:settling)
+  task.stand_in(marking_notice, edit heap)
+  into = each(0, 1)
+  task.begin(:load(into, object: 0, field: 0), marking_notice, edit heap)
+  expect heap.gray.has(2) == (into == 0)
+  expect task.status() == :answering and task.marked_count == 1
+}
