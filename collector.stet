@@ -1,6 +1,7 @@
 // The collector. It posts a phase, waits for every task's answer, does that phase's work, and then
-// posts the next.
+// posts the next. If its patience runs out, it takes a slow task's steps in place of waiting.
 
+import ./count { Count, one_more }
 import ./heap { Link, Object, ObjectHeap, Slot }
 import ./phase { Notice, Phase, next_phase }
 import ./roster { Roster, TaskId }
@@ -9,10 +10,12 @@ import ./safety
 // What one step of the collector did.
 pub type CollectorStep =
   | posted(Phase)
-  // The task has to take steps of its own before the collector can go on.
+  // It did nothing, since the task has yet to answer.
   | waiting_for(TaskId)
   // It marked a variable of a sleeping task, or answered for it.
   | helped(TaskId)
+  // Its patience was used up, so it took one step of an awake task's write or answer.
+  | stood_in_for(TaskId)
   // The task owes no answer.
   | checked(TaskId)
   | traced
@@ -26,9 +29,20 @@ pub type Collector {
   pub readonly is_collecting: Bool = false,
   // The sweep works down from this slot, so that the lowest slots are the first to be reused.
   pub readonly last_unswept: Slot = 0,
+  pub readonly patience: Count? = none,
+  // The steps spent waiting since the phase was posted. They're counted without a patience too,
+  // since one may be set later.
+  pub readonly waits: Count = 0,
 }
 
 pub fn Collector.new() -> Collector { Collector {} }
+
+pub fn Collector.set_patience(edit self, patience: Count?) { @patience = patience }
+
+fn Collector.may_wait(self) -> Bool {
+  patience = @patience else return true
+  @waits < patience
+}
 
 pub fn Collector.step(edit self, edit roster: Roster, edit heap: ObjectHeap) -> CollectorStep {
   // While any task that hasn't ended is in another phase, the collector posts nothing, traces
@@ -71,11 +85,13 @@ pub fn Collector.step(edit self, edit roster: Roster, edit heap: ObjectHeap) -> 
   }
 
   if not roster.have_all_answered() {
-    (id, check) = roster.check_next(edit heap)
+    (id, check) = roster.check_next(edit heap, @may_wait())
+    if check == :awaited { @waits = one_more(@waits) }
     return match check {
       :answered => :checked(id)
       :awaited => :waiting_for(id)
       :helped => :helped(id)
+      :stood_in => :stood_in_for(id)
     }
   }
 
@@ -103,6 +119,7 @@ pub fn Collector.step(edit self, edit roster: Roster, edit heap: ObjectHeap) -> 
 
   phase = next_phase(roster.posted.phase)
   roster.post(Notice { phase, birth_mark })
+  @waits = 0
   :posted(phase)
 }
 

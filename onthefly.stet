@@ -7,6 +7,7 @@
 pub module
 
 import ./collector { Collector }
+import ./count
 import ./heap { Link, ObjectHeap, Slot, empty }
 import ./phase { Notice }
 import ./progress
@@ -19,6 +20,7 @@ pub type CollectorStep = collector.CollectorStep
 pub type FieldCount = heap.FieldCount
 pub type Object = heap.Object
 pub type Operation = task.Operation
+pub type Patience = count.Count
 pub type Phase = phase.Phase
 pub type Refusal = task.Refusal
 pub type Status = task.Status
@@ -236,6 +238,13 @@ fn Runtime.finish(edit self, id: TaskId) {
   }
 }
 
+// Sets the most steps that the collector spends waiting in one handshake, for all tasks together.
+// After that it stands in for them. Waits that it has already made in this handshake count too.
+// With none, which is how a runtime starts, it waits for as long as a task takes.
+pub fn Runtime.set_patience(edit self, patience: Patience?) { @collector.set_patience(patience) }
+
+pub fn Runtime.patience(self) -> Patience? { @collector.patience }
+
 // Has the collector take one step. If it's resting, that begins a cycle.
 pub fn Runtime.step_collector(edit self) -> CollectorStep {
   claim never panics
@@ -251,7 +260,7 @@ pub fn Runtime.step_collector(edit self) -> CollectorStep {
 }
 
 // Steps the collector until it finishes a cycle or has to wait. Returns the task that it's waiting
-// for, or none if it finished.
+// for, or none if it finished. The wait counts as one step of its patience.
 pub fn Runtime.run_collector(edit self) -> TaskId? {
   claim never panics
   claim terminates

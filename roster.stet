@@ -14,7 +14,7 @@ pub TaskId is Shown {
 }
 
 // What the collector found when it looked at one task.
-pub type Check = answered | awaited | helped
+pub type Check = answered | awaited | helped | stood_in
 
 pub type Roster {
   pub readonly posted: Notice,
@@ -86,16 +86,21 @@ pub fn Roster.post(edit self, notice: Notice) {
   @unchecked = @members.size
 }
 
-// Takes one of the collector's steps in a handshake.
-pub fn Roster.check_next(edit self, edit heap: ObjectHeap) -> (TaskId, Check) {
+// Takes one of the collector's steps in a handshake. Unless it may wait, it stands in.
+pub fn Roster.check_next(edit self, edit heap: ObjectHeap, may_wait: Bool) -> (TaskId, Check) {
   require not @have_all_answered()
 
   id = @members[@unchecked - 1]
   edit task = @tasks[id.number]
   if task.owes_answer(@posted) {
-    if task.activity is not :asleep { return (id, :awaited) }
-    task.work_on_answer(@posted, edit heap)
-    return (id, :helped)
+    if task.activity is :asleep {
+      task.work_on_answer(@posted, edit heap)
+      return (id, :helped)
+    }
+
+    if may_wait { return (id, :awaited) }
+    task.stand_in(@posted, edit heap)
+    return (id, :stood_in)
   }
 
   // The member that takes an ended one's place is from further back, and so needs no check.

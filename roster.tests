@@ -10,15 +10,15 @@ test "a handshake lasts until the last task has answered" {
   slow = roster.start(1)
   quick = roster.start(1)
   roster.post(recording)
-  expect roster.check_next(edit heap) == (quick, :awaited)
+  expect roster.check_next(edit heap, may_wait: true) == (quick, :awaited)
 
   roster.answer(quick, edit heap)
-  expect roster.check_next(edit heap) == (quick, :answered)
-  expect roster.check_next(edit heap) == (slow, :awaited)
+  expect roster.check_next(edit heap, may_wait: true) == (quick, :answered)
+  expect roster.check_next(edit heap, may_wait: true) == (slow, :awaited)
   expect roster.task(slow).notice == quiet and not roster.have_all_answered()
 
   roster.answer(slow, edit heap)
-  expect roster.check_next(edit heap) == (slow, :answered)
+  expect roster.check_next(edit heap, may_wait: true) == (slow, :answered)
   expect roster.have_all_answered()
 }
 
@@ -28,7 +28,7 @@ test "a task that starts during a handshake isn't waited for" {
   roster.post(recording)
   late = roster.start(1)
   roster.answer(first, edit heap)
-  expect roster.check_next(edit heap) == (first, :answered)
+  expect roster.check_next(edit heap, may_wait: true) == (first, :answered)
   expect roster.have_all_answered() and roster.task(late).notice == recording
 }
 
@@ -40,9 +40,12 @@ test "an ended task is looked at once more, and no other task is skipped for it"
   late = roster.start(1)
   roster.end(gone)
   for id in reverse ids {
-    if id != gone { expect roster.check_next(edit heap) == (id, :awaited) }
+    if id != gone {
+      expect roster.check_next(edit heap, may_wait: true) == (id, :awaited)
+    }
+
     roster.answer(id, edit heap)
-    expect roster.check_next(edit heap) == (id, :answered)
+    expect roster.check_next(edit heap, may_wait: true) == (id, :answered)
   }
 
   expect roster.have_all_answered()

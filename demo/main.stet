@@ -32,6 +32,7 @@ fn describe(step: CollectorStep) -> Text {
     :posted(phase) => "POSTS {phase.name}"
     :waiting_for(id) => "waits for {id}"
     :helped(id) => "acts for {id}"
+    :stood_in_for(id) => "stands in for {id}"
     :checked(id) => "is done with {id}"
     :traced => "traces a field"
     :passed_over => "sweeps"

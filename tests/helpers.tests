@@ -1,4 +1,4 @@
-import onthefly { Object, Phase, Runtime, TaskId }
+import onthefly { CollectorStep, Object, Phase, Runtime, TaskId }
 
 pub fn allocate(edit runtime: Runtime, id: TaskId, variable: Int) -> Object {
   runtime.run(id, :allocate(variable))
@@ -19,4 +19,15 @@ pub fn advance_to(edit runtime: Runtime, phase: Phase) {
       else => {}
     }
   }
+}
+
+// Steps only the collector, to the end of a cycle, and returns what it did.
+pub fn collect_alone(edit runtime: Runtime) -> List<CollectorStep> {
+  var steps = List<CollectorStep>()
+  while steps.last() != :finished {
+    expect steps.size < 1000
+    steps.push(runtime.step_collector())
+  }
+
+  steps
 }
