@@ -1,7 +1,7 @@
 // Tasks that never let up, and that act between every two of the collector's steps, can't keep a
 // cycle going. The limits are worked out from README.md, with only the package's public calls.
 
-import onthefly { Phase, Runtime, TaskId }
+import onthefly { Patience, Phase, Runtime, TaskId }
 import ./helpers { allocate }
 
 const capacity = 12
@@ -53,9 +53,17 @@ fn phase_limit(phase: Phase, task_count: Int) -> Int {
 }
 
 test "each phase ends within the limit that it began with, whatever tasks go on doing" {
+  check_phase_limits(patience: none, turns_per_step: each(1, 2), stall_after: none)
+}
+
+test "with a patience, each phase ends within its limit even if the worker stalls for good" {
+  check_phase_limits(patience: each(0, 2), turns_per_step: 1, stall_after: each(0..40))
+}
+
+fn check_phase_limits(patience: Patience?, turns_per_step: Int, stall_after: Int?) {
   habits = [each(Habit.all), each(Habit.all)]
-  turns_per_step = each(1, 2)
   var runtime = Runtime(capacity, field_count)
+  runtime.set_patience(patience)
   worker = runtime.start(variable_count)
   first = allocate(edit runtime, worker, 0)
   var crowd = Crowd { runtime, worker }, phases = List<Phase>(), steps_left = 0, turn = 0
@@ -64,14 +72,15 @@ test "each phase ends within the limit that it began with, whatever tasks go on 
       :finished => break
       :posted(phase) => {
         phases.push(phase)
-        steps_left = phase_limit(phase, crowd.task_count)
+        steps_left = phase_limit(phase, crowd.task_count) + (patience else 0)
       }
-      // A wait counts too, since the worker has a turn after each.
+      // A wait counts too, since it either uses up patience or is followed by the worker's turn.
       else => steps_left -= 1
     }
 
     expect steps_left >= 0 and phases.size <= 5
     for _ in 0..turns_per_step {
+      if turn == stall_after { break }
       crowd.act(habits[turn % 2], turn)
       turn += 1
     }

@@ -1,6 +1,9 @@
 // Visits every state that a small runtime can get into, under every program and every schedule and
 // for any number of cycles, and panics at the first that breaks a rule. The races that matter here
 // need a dozen steps in one exact order, which random schedules seldom find.
+//
+// At each of its steps the collector both waits and stands in, which covers every patience and
+// every change of it.
 
 import ../collector { Collector }
 import ../heap { FieldCount, Mark, ObjectHeap, Slot, empty }
@@ -13,7 +16,7 @@ import ../task { Operation, Task, Write }
 pub data Bounds { objects: u8, fields: FieldCount, variables: List<Size>, has_turnover: Bool }
 
 type Move =
-  | collect
+  | collect(is_patient: Bool)
   | step(TaskId)
   | begin(TaskId, Operation)
   | sleep(TaskId)
@@ -34,7 +37,7 @@ pub fn explore(bounds: Bounds) -> Int {
         next.make(move) catch :heap_full | :empty_variable(_) {}
         if not seen.add(next.key()) { continue }
         _ = next.count_reachable()
-        check_cycles_finish(next)
+        for is_patient in [true, false] { check_cycles_finish(copy next, is_patient) }
         frontier.push(next)
       }
     }
@@ -54,7 +57,8 @@ fn first_world(bounds: Bounds) -> World {
 }
 
 fn World.moves(self, bounds: Bounds) -> List<Move> {
-  var moves: List<Move> = [:collect], vacancies = copy bounds.variables
+  var moves: List<Move> = [:collect(is_patient: true), :collect(is_patient: false)]
+  var vacancies = copy bounds.variables
   for id in @roster.members {
     if vacancies.find(@roster.task(id).variables.size) is some(at) { vacancies.remove(at) }
   }
@@ -88,7 +92,7 @@ fn World.moves(self, bounds: Bounds) -> List<Move> {
 
 fn World.make(edit self, move: Move) {
   match move {
-    :collect => @step_collector()
+    :collect(is_patient) => @step_collector(is_patient)
     :step(id) => @roster.step(id, edit @heap)
     :begin(id, operation) => @roster.begin(id, operation, edit @heap)
     :sleep(id) => @roster.sleep(id)
@@ -99,11 +103,12 @@ fn World.make(edit self, move: Move) {
   }
 }
 
-fn World.step_collector(edit self) {
+fn World.step_collector(edit self, is_patient: Bool) {
+  @collector.set_patience(if is_patient { none } else { 0 })
   phase = @roster.posted.phase
   has_laggard = @roster.tasks.any(task => task.status() != :ended and task.notice.phase != phase)
   step = @collector.step(edit @roster, edit @heap)
-  if has_laggard and step is not :waiting_for(_) | :helped(_) | :checked(_) {
+  if has_laggard and step is not :waiting_for(_) | :helped(_) | :stood_in_for(_) | :checked(_) {
     panic("the collector went on before every task had answered")
   }
 }
@@ -122,12 +127,14 @@ fn World.count_reachable(self) -> Int {
 }
 
 // From any state, the collector needs nothing but a few steps from each running task to finish a
-// cycle. Two more then leave no garbage, even if a write that was under way made some.
-fn check_cycles_finish(take world: World) {
+// cycle, and without patience it needs none. Two more cycles then leave no garbage, even if a write
+// that was under way made some.
+fn check_cycles_finish(take world: World, is_patient: Bool) {
+  world.collector.set_patience(if is_patient { none } else { 0 })
   var cycles = 0
   for _ in 0..1000 {
     match world.collector.step(edit world.roster, edit world.heap) {
-      :waiting_for(id) => world.roster.step(id, edit world.heap)
+      :waiting_for(id) if is_patient => world.roster.step(id, edit world.heap)
       :finished => cycles += 1
       else => {}
     }
@@ -141,8 +148,8 @@ fn check_cycles_finish(take world: World) {
   panic("the collector never finished")
 }
 
-// Packs all that can affect what happens next. It leaves out ids and reports, the fields of freed
-// objects, and which of the two marks means black.
+// Packs all that can affect what happens next. It leaves out ids, reports, the patience and its
+// count, the fields of freed objects, and which of the two marks means black.
 fn World.key(self) -> i128 {
   var key = StateKey { live_mark: @heap.live_mark }
   key.add_notice(@roster.posted)

@@ -1,7 +1,7 @@
 // Runs random schedules beside a plain model that never frees anything, and checks each rule of
 // NOTES.md as it goes. The model uses only the package's public calls.
 
-import onthefly { Object, Operation, Runtime, TaskId }
+import onthefly { Object, Operation, Patience, Runtime, Status, TaskId }
 import random
 
 const field_count = 2
@@ -25,6 +25,9 @@ type World {
   fields: Map<Object, List<Object?>> = Map(),
   unfreed: Set<Object> = Set(),
   garbage_at_cycle_start: List<Object> = [],
+  patience: Patience? = none,
+  // The steps that the collector has spent waiting since it last posted a phase.
+  waits: Int = 0,
 }
 
 fn World.reachable(self) -> Set<Object> {
@@ -48,14 +51,29 @@ fn World.step_collector(edit self) {
   was_collecting = @runtime.is_collecting()
   phase = @runtime.posted_phase()
   laggards = @tasks.map(task => task.id).filter(id => @runtime.phase_of(id) != phase)
+  statuses = @tasks.map(task => @runtime.status(task.id))
+  is_out_of_patience = @patience is some(patience) and @waits >= patience
   step = @runtime.step_collector()
   match step {
-    :waiting_for(id) => expect laggards.has(id) and @runtime.status(id) != :asleep
+    :waiting_for(id) => {
+      expect laggards.has(id) and @runtime.status(id) != :asleep and not is_out_of_patience
+      @waits += 1
+    }
+    :stood_in_for(id) => expect laggards.has(id) and is_out_of_patience
     :helped(id) => expect laggards.has(id) and @runtime.status(id) == :asleep
     :checked(id) => expect not laggards.has(id)
     else => expect laggards == []
   }
 
+  for at, before in statuses {
+    if step == :stood_in_for(@tasks[at].id) {
+      @follow_stand_in(at, before)
+    } else {
+      expect @runtime.status(@tasks[at].id) == before
+    }
+  }
+
+  if step is :posted(_) { @waits = 0 }
   if not was_collecting { @garbage_at_cycle_start = @garbage() }
   if step is :freed(object) {
     expect @garbage().has(object) and @runtime.is_freed(object)
@@ -65,6 +83,25 @@ fn World.step_collector(edit self) {
   if step is :finished {
     expect @garbage_at_cycle_start.all(object => not @unfreed.has(object))
   }
+}
+
+fn World.follow_stand_in(edit self, at: Int, before: Status) {
+  edit task = @tasks[at]
+  status = @runtime.status(task.id)
+  has_answered = @runtime.phase_of(task.id) == @runtime.posted_phase()
+  expect match before {
+    :ready => status == :ready
+    :writing => status is :writing | :answering and not has_answered
+    :answering => status == if has_answered { :ready } else { :answering }
+    :asleep | :ended => false
+  }
+
+  if status == :ready {
+    task.busy_steps = 0
+    task.answer_steps = 0
+  }
+
+  @land_write(at)
 }
 
 fn World.step_task(edit self, at: Int) {
@@ -187,6 +224,14 @@ fn World.check_agreement(self) {
 }
 
 test "every rule holds on a random schedule" (seed: u64) {
+  follow_random_schedule(seed, patiences: [none])
+}
+
+test "every rule holds on a random schedule in which the patience keeps changing" (seed: u64) {
+  follow_random_schedule(seed, patiences: [none, 0, 0, 1, 3, 20])
+}
+
+fn follow_random_schedule(seed: u64, patiences: [Patience?]) {
   var rng = random.new(seed), runtime = Runtime(capacity, field_count)
   first = ModelTask { id: runtime.start(3), variables: List.filled(3, none) }
   var world = World { runtime, tasks: [first] }
@@ -195,6 +240,11 @@ test "every rule holds on a random schedule" (seed: u64) {
   // Steps come in bursts, so that a task is often left partway through a write while others go on.
   // The collector's bursts vary widely, since an object is lost only if the sweep comes soon after.
   for _ in 0..1000 {
+    if rng.below(10) == 0 {
+      world.patience = patiences[rng.below(patiences.size)]
+      world.runtime.set_patience(world.patience)
+    }
+
     actor = rng.below(world.tasks.size + 3)
     longest_burst = if actor < world.tasks.size { 12 } else { 1 << rng.below(7) }
     for _ in 0..=rng.below(longest_burst) {
