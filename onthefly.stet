@@ -11,13 +11,16 @@ import ./count
 import ./heap { Link, ObjectHeap, Slot, empty }
 import ./phase { Notice }
 import ./progress
+import ./report { Ledger }
 import ./roster { Roster }
 import ./safety
 import ./task
 
 pub type Barrier = phase.Barrier
 pub type CollectorStep = collector.CollectorStep
+pub type CycleReport = report.CycleReport
 pub type FieldCount = heap.FieldCount
+pub type Holdup = report.Holdup
 pub type Object = heap.Object
 pub type Operation = task.Operation
 pub type Patience = count.Count
@@ -31,6 +34,7 @@ pub type Runtime {
   internal readonly heap: ObjectHeap,
   internal readonly roster: Roster,
   internal readonly collector: Collector,
+  internal readonly ledger: Ledger,
 }
   // Every method keeps the invariant that stops a reachable object from being freed.
   claim safety.holds(@collector, @roster, @heap)
@@ -53,7 +57,7 @@ pub type Runtime {
 pub fn Runtime.new(capacity: u32, field_count: FieldCount) -> Runtime {
   objects = ObjectHeap(capacity, field_count)
   notice = Notice { phase: :quiet, birth_mark: objects.live_mark }
-  Runtime { heap: objects, roster: Roster(notice), collector: Collector() }
+  Runtime { heap: objects, roster: Roster(notice), collector: Collector(), ledger: Ledger() }
 }
 
 // Starts a task whose variables are all empty.
@@ -162,7 +166,10 @@ pub fn Runtime.begin(edit self, id: TaskId, operation: Operation) fails Refusal 
       and identical(@heap, old @heap)
   }
 
-  @roster.begin(id, operation, edit @heap)
+  @roster.begin(id, operation, edit @heap) catch refusal {
+    if refusal == :heap_full { @ledger.record_full_heap() }
+    fail refusal
+  }
 }
 
 // Has a task take one step of its write or its answer. A ready task only looks for a handshake,
@@ -256,7 +263,11 @@ pub fn Runtime.step_collector(edit self) -> CollectorStep {
     else => @work_left() < (old self).work_left()
   }
 
-  @collector.step(edit @roster, edit @heap)
+  step = @collector.step(edit @roster, edit @heap)
+
+  // Most steps are these two, which no report counts. Skipping them here speeds up a large cycle.
+  if step is not :traced | :passed_over { @ledger.record_step(step) }
+  step
 }
 
 // Steps the collector until it finishes a cycle or has to wait. Returns the task that it's waiting
@@ -295,6 +306,13 @@ pub fn Runtime.posted_phase(self) -> Phase { @roster.posted.phase }
 
 // Whether a cycle has begun and not yet finished.
 pub fn Runtime.is_collecting(self) -> Bool { @collector.is_collecting }
+
+// What has happened so far in the cycle under way, if there is one. Making a report sorts its
+// tasks, so it costs more than a step does.
+pub fn Runtime.current_report(self) -> CycleReport? { @ledger.current?.report() }
+
+// What happened in the last cycle that finished, if any has.
+pub fn Runtime.last_report(self) -> CycleReport? { @ledger.last?.report() }
 
 // The object that one of a task's variables holds, if any.
 pub fn Runtime.object_in(self, id: TaskId, variable: Int) -> Object? fails Refusal {

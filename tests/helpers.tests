@@ -31,3 +31,9 @@ pub fn collect_alone(edit runtime: Runtime) -> List<CollectorStep> {
 
   steps
 }
+
+// Each task in the last finished report, with its waits and its steps of standing in.
+pub fn last_holdups(runtime: Runtime) -> List<(TaskId, Int, Int)> {
+  report = runtime.last_report() else panic("no cycle has finished")
+  report.holdups.map(each => (each.task, Int(each.waits), Int(each.stand_ins)))
+}

@@ -1,5 +1,5 @@
-import onthefly { CollectorStep, Phase, Runtime }
-import ./helpers { advance_to, allocate, collect_alone }
+import onthefly { CollectorStep, CycleReport, Holdup, Phase, Runtime }
+import ./helpers { advance_to, allocate, collect_alone, last_holdups }
 
 fn with_patience(patience: Int) -> Runtime {
   var runtime = Runtime(capacity: 10, field_count: 1)
@@ -30,6 +30,13 @@ test "the collector alone finishes a cycle, and the task is ready throughout" {
 
   expect runtime.is_freed(garbage) and not runtime.is_freed(kept)
   expect runtime.longest_interruption(id) == 0
+  expect runtime.current_report() is none
+  expect runtime.last_report() == CycleReport {
+    number: 1,
+    freed: 1,
+    refused: 0,
+    holdups: [Holdup { task: id, waits: 10, stand_ins: 8 }],
+  }
 }
 
 test "waits from before a patience was set count toward it" {
@@ -38,6 +45,13 @@ test "waits from before a patience was set count toward it" {
   _ = allocate(edit runtime, id, 0)
   _ = take_steps(edit runtime, 1000)
   expect runtime.begin(id, :allocate(0)) fails :heap_full
+  expect runtime.last_report() is none
+  expect runtime.current_report() == CycleReport {
+    number: 1,
+    freed: 0,
+    refused: 1,
+    holdups: [Holdup { task: id, waits: 999, stand_ins: 0 }],
+  }
 
   runtime.set_patience(5)
   expect runtime.step_collector() == :stood_in_for(id)
@@ -60,8 +74,11 @@ test "tasks share the patience of each handshake, and helping a sleeper takes no
     :checked(a),
   ]
 
+  expect last_holdups(runtime) == [(b, 15, 6), (a, 0, 6)]
+
   runtime.set_patience(0)
   expect runtime.run_collector() is none
+  expect runtime.last_report()?.number == 2 and last_holdups(runtime) == [(a, 0, 6), (b, 0, 6)]
 }
 
 test "standing in finishes a stalled write, one step at a time" {
@@ -79,6 +96,7 @@ test "standing in finishes a stalled write, one step at a time" {
 
   expect statuses == [:writing, :writing, :answering, :ready]
   _ = collect_alone(edit runtime)
+  expect last_holdups(runtime) == [(id, 0, 10)]
   runtime.run(id, :load(into: 0, object: 0, field: 0))
   expect runtime.object_in(id, 0) == y and runtime.longest_interruption(id) == 0
 }
@@ -130,6 +148,11 @@ test "standing in goes on from where a task's answer got to" {
 
   expect runtime.status(id) == :ready and runtime.longest_interruption(id) == 2
   expect runtime.phase_of(id) == :marking
+
+  advance_to(edit runtime, :tracing)
+  runtime.end(id)
+  _ = collect_alone(edit runtime)
+  expect last_holdups(runtime) == [(id, 0, 6)]
 }
 
 test "a run of the collector stops at each wait, and goes on through standing in" {
@@ -141,7 +164,7 @@ test "a run of the collector stops at each wait, and goes on through standing in
     }
   }
 
-  expect runtime.run_collector() is none
+  expect runtime.run_collector() is none and last_holdups(runtime) == [(id, 10, 6)]
 }
 
 test "the collector waits again if its patience is raised, even partway through an answer" {
