@@ -1,7 +1,9 @@
 // Runs random schedules beside a plain model that never frees anything, and checks each rule of
 // NOTES.md as it goes. The model uses only the package's public calls.
 
-import onthefly { Object, Operation, Patience, Runtime, Status, TaskId }
+import onthefly {
+  CollectorStep, CycleReport, Holdup, Object, Operation, Patience, Runtime, Status, TaskId,
+}
 import random
 
 const field_count = 2
@@ -28,7 +30,33 @@ type World {
   patience: Patience? = none,
   // The steps that the collector has spent waiting since it last posted a phase.
   waits: Int = 0,
+  // The cycles that have begun, and the latest one's steps and refusals.
+  cycle_count: Int = 0,
+  cycle_steps: List<CollectorStep> = [],
+  refused: Int = 0,
+  last_report: CycleReport? = none,
+  every_id: List<TaskId>,
 }
+
+// Works a report out from the cycle's steps.
+fn World.report(self) -> CycleReport {
+  var unlisted = @every_id.map(task => Holdup {
+    task,
+    waits: @cycle_steps.count(step => step == :waiting_for(task)),
+    stand_ins: @cycle_steps.count(step => step == :stood_in_for(task)),
+  })
+
+  var holdups = List<Holdup>()
+  while unlisted.map(steps_of).max() is some(most) and most > 0 {
+    holdups.extend(unlisted.filter(each => steps_of(each) == most))
+    unlisted.retain(each => steps_of(each) < most)
+  }
+
+  freed = @cycle_steps.count(step => step is :freed(_))
+  CycleReport { number: @cycle_count, freed, refused: @refused, holdups }
+}
+
+fn steps_of(holdup: Holdup) -> Int { holdup.waits + holdup.stand_ins }
 
 fn World.reachable(self) -> Set<Object> {
   var found = Set<Object>(), pending = @tasks.flat_map(task => task.variables)
@@ -74,7 +102,14 @@ fn World.step_collector(edit self) {
   }
 
   if step is :posted(_) { @waits = 0 }
-  if not was_collecting { @garbage_at_cycle_start = @garbage() }
+  if not was_collecting {
+    @garbage_at_cycle_start = @garbage()
+    @cycle_count += 1
+    @cycle_steps = []
+    @refused = 0
+  }
+
+  @cycle_steps.push(step)
   if step is :freed(object) {
     expect @garbage().has(object) and @runtime.is_freed(object)
     _ = @unfreed.swap_remove(object)
@@ -82,6 +117,7 @@ fn World.step_collector(edit self) {
 
   if step is :finished {
     expect @garbage_at_cycle_start.all(object => not @unfreed.has(object))
+    @last_report = @report()
   }
 }
 
@@ -145,6 +181,7 @@ fn World.begin(edit self, at: Int, operation: Operation) {
       else => false
     }
 
+    if refusal == :heap_full and @runtime.is_collecting() { @refused += 1 }
     return
   }
 
@@ -204,6 +241,7 @@ fn World.move_task(edit self, at: Int, edit rng: random.Rng) {
     argument = if rng.below(4) == 0 { rng.below(variables.size) } else { 0 }
     others = 1 + rng.below(2)
     child = @runtime.spawn(id, argument, 1 + others)
+    @every_id.push(child)
     @tasks.push(ModelTask {
       id: child,
       variables: [variables[argument]] + List.filled(others, none),
@@ -215,6 +253,8 @@ fn World.move_task(edit self, at: Int, edit rng: random.Rng) {
 
 fn World.check_agreement(self) {
   expect @runtime.object_count() == @unfreed.size
+  expect @runtime.last_report() == @last_report
+  expect @runtime.current_report() == if @runtime.is_collecting() { @report() } else { none }
   for task in @tasks {
     expect @runtime.longest_interruption(task.id) == task.longest_interruption
     for variable, object in task.variables {
@@ -234,7 +274,7 @@ test "every rule holds on a random schedule in which the patience keeps changing
 fn follow_random_schedule(seed: u64, patiences: [Patience?]) {
   var rng = random.new(seed), runtime = Runtime(capacity, field_count)
   first = ModelTask { id: runtime.start(3), variables: List.filled(3, none) }
-  var world = World { runtime, tasks: [first] }
+  var world = World { runtime, tasks: [first], every_id: [first.id] }
   world.begin(0, :allocate(0))
 
   // Steps come in bursts, so that a task is often left partway through a write while others go on.
