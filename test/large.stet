@@ -57,7 +57,26 @@ fn many_tasks() {
   }
 }
 
+// No task takes a step, so the collector stands in for them all and every one is in the report.
+fn many_stalled_tasks() {
+  var runtime = Runtime(capacity: task_count, field_count: 2)
+  runtime.set_patience(0)
+  for number in 0..task_count { prepend(edit runtime, runtime.start(2 + number % 3)) }
+
+  timed("stalled task in a cycle", task_count, () => {
+    if runtime.run_collector() is not none { panic("the collector waited") }
+  })
+
+  if runtime.object_count() != task_count { panic("a stalled task's object was freed") }
+  timed("task in a report", task_count, () => {
+    report = runtime.last_report() else panic("the cycle has no report")
+    if report.holdups.size != task_count { panic("a task was left out of the report") }
+    if report.holdups[0].task.number != 2 { panic("the wrong task came first") }
+  })
+}
+
 fn main() {
   long_list()
   many_tasks()
+  many_stalled_tasks()
 }
