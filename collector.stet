@@ -44,7 +44,11 @@ fn Collector.may_wait(self) -> Bool {
   @waits < patience
 }
 
-pub fn Collector.step(edit self, edit roster: Roster, edit heap: ObjectHeap) -> CollectorStep {
+pub inline fn Collector.step(
+  edit self,
+  edit roster: Roster,
+  edit heap: ObjectHeap,
+) -> CollectorStep {
   // While any task that hasn't ended is in another phase, the collector posts nothing, traces
   // nothing and frees nothing. At most, it marks what's in a sleeping task's variables.
   claim if (old roster).tasks.any(

@@ -253,7 +253,9 @@ pub fn Runtime.set_patience(edit self, patience: Patience?) { @collector.set_pat
 pub fn Runtime.patience(self) -> Patience? { @collector.patience }
 
 // Has the collector take one step. If it's resting, that begins a cycle.
-pub fn Runtime.step_collector(edit self) -> CollectorStep {
+//
+// This and Collector.step are inline because a call at each step makes tracing take twice as long.
+pub inline fn Runtime.step_collector(edit self) -> CollectorStep {
   claim never panics
 
   // Each step brings the end of the phase nearer, unless it waits for a task that can answer.
