@@ -44,34 +44,39 @@ fn Collector.may_wait(self) -> Bool {
   @waits < patience
 }
 
+pub spec fn Collector.is_out_of_patience(self) -> Bool {
+  @patience is some(patience) and @waits >= patience
+}
+
 pub inline fn Collector.step(
   edit self,
   edit roster: Roster,
   edit heap: ObjectHeap,
 ) -> CollectorStep {
   // While any task that hasn't ended is in another phase, the collector posts nothing, traces
-  // nothing and frees nothing. At most, it marks what's in a sleeping task's variables.
+  // nothing and frees nothing. Unless it stands in, at most it marks what a sleeping task holds.
   claim if (old roster).tasks.any(
     task => task.activity is not :ended and task.notice.phase != (old roster).posted.phase
   ) {
-    result is :waiting_for(_) | :helped(_) | :checked(_)
+    result is :waiting_for(_) | :helped(_) | :stood_in_for(_) | :checked(_)
       and roster.posted == (old roster).posted
-      and identical(self, old self)
-      and if not identical(heap, old heap) {
+      and identical(self, Collector { ..old self, waits: @waits })
+      and if result is not :stood_in_for(_) and not identical(heap, old heap) {
         result is :helped(id)
           and roster.task(id).activity is :asleep
           and any slot in roster.task(id).variables { heap.has_only_grayed(slot, old heap) }
       }
   }
 
-  // It frees just the object that it reports, and changes no variable and no other object's fields.
+  // It frees just the object that it reports, and changes no variable. It changes no other object's
+  // fields either, unless it stands in (see Runtime.step_collector).
   claim heap.numbers == (old heap).numbers
   claim every slot in 0..heap.marks.size {
     object = heap.object_at(Slot(slot))
     heap.is_freed(object) == ((old heap).is_freed(object) or result == :freed(object))
   }
 
-  claim every link: Link {
+  claim result is :stood_in_for(_) or every link: Link {
     not heap.has(link.slot) or heap.target(link) == (old heap).target(link)
   }
 
@@ -82,10 +87,19 @@ pub inline fn Collector.step(
 
   claim if safety.holds(old self, old roster, old heap) { safety.holds(self, roster, heap) }
 
-  // It waits only for a task that's awake and has yet to answer.
-  claim if result is :waiting_for(id) {
-    roster.task(id).activity is not :asleep | :ended
-      and roster.task(id).notice.phase != roster.posted.phase
+  // It waits or stands in only for a task that's awake and has yet to answer, and only its patience
+  // decides which.
+  claim if result is :waiting_for(id) | :stood_in_for(id) {
+    (old roster).task(id).activity is not :asleep | :ended
+      and (old roster).task(id).notice.phase != roster.posted.phase
+      and (result is :stood_in_for(_)) == (old self).is_out_of_patience()
+  }
+
+  claim @patience == old @patience
+  claim @waits == match result {
+    :posted(_) => 0
+    :waiting_for(_) => old @waits + 1
+    else => old @waits
   }
 
   if not roster.have_all_answered() {

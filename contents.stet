@@ -39,11 +39,16 @@ spec fn may_store(runtime: Runtime, move: Move, link: Link) -> Bool {
     :begin(id, :store(object, field, _)) => runtime.roster.tasks.get(id.number) is some(task)
       and task.variables.get(object) == link.slot
       and field == link.field
-    :step(id) => runtime.roster.tasks.get(id.number) is some(task)
-      and task.activity is :storing(write)
-      and link == write.link()
+    :step(id) => runtime.roster.tasks.get(id.number) is some(task) and is_about_to_store(task, link)
+    :collect => any task in runtime.roster.tasks {
+      may_stand_in(runtime, move, task) and is_about_to_store(task, link)
+    }
     else => false
   }
+}
+
+spec fn is_about_to_store(task: Task, link: Link) -> Bool {
+  task.activity is :storing(write) and link == write.link()
 }
 
 // Begins a write, and follows any schedule until it's over. Returns whether it is. Unless the task
@@ -72,8 +77,11 @@ pub fn stores_what_was_asked(
     spec before = runtime.roster.tasks[id.number]
     make(edit runtime, move)
 
-    // Only two moves affect a task that's writing.
-    prove move == :step(id) or move == :end(id) or runtime.roster.tasks[id.number] == before
+    // Only three moves affect a task that's writing.
+    prove move == :step(id)
+      or move == :end(id)
+      or move == :collect
+      or runtime.roster.tasks[id.number] == before
   }
 
   runtime.status(id) != :writing

@@ -48,7 +48,8 @@ fn make_with_garbage(
   spec after = runtime.heap
 
   // A task's move leaves the cycle where it was.
-  prove runtime.collector == (old runtime).collector
+  prove runtime.collector.is_collecting == (old runtime).collector.is_collecting
+    and runtime.collector.last_unswept == (old runtime).collector.last_unswept
     and runtime.roster.posted == (old runtime).roster.posted
   prove every slot in garbage {
     (after.numbers[slot] == before.numbers[slot] and after.marks[slot] == before.marks[slot])

@@ -154,7 +154,7 @@ pub fn Runtime.begin(edit self, id: TaskId, operation: Operation) fails Refusal 
 
   spec before = (old self).roster.tasks[id.number]
 
-  claim never panics except [ObjectHeap.next_number]
+  claim never panics except [ObjectHeap.next_number, count.one_more]
 
   // Neither the phase nor another task's answer decides whether an operation is accepted.
   claim succeeds == (before.activity is :ready and before.can_do(operation, old @heap))
@@ -215,7 +215,7 @@ pub fn Runtime.run(edit self, id: TaskId, operation: Operation) fails Refusal {
   spec before = (old self).roster.tasks[id.number]
   spec is_awake = before.activity is not :asleep | :ended
 
-  claim never panics except [ObjectHeap.next_number]
+  claim never panics except [ObjectHeap.next_number, count.one_more]
   claim succeeds == (is_awake and before.can_do(operation, old @heap))
   claim if succeeds { @roster.tasks[id.number].has_begun(operation, before, @heap) }
   claim if is_awake { @is_caught_up(id) }
@@ -248,7 +248,12 @@ fn Runtime.finish(edit self, id: TaskId) {
 // Sets the most steps that the collector spends waiting in one handshake, for all tasks together.
 // After that it stands in for them. Waits that it has already made in this handshake count too.
 // With none, which is how a runtime starts, it waits for as long as a task takes.
-pub fn Runtime.set_patience(edit self, patience: Patience?) { @collector.set_patience(patience) }
+pub fn Runtime.set_patience(edit self, patience: Patience?) {
+  claim never panics
+  claim @patience() == patience and @collector.waits == old @collector.waits
+
+  @collector.set_patience(patience)
+}
 
 pub fn Runtime.patience(self) -> Patience? { @collector.patience }
 
@@ -256,14 +261,17 @@ pub fn Runtime.patience(self) -> Patience? { @collector.patience }
 //
 // This and Collector.step are inline because a call at each step makes tracing take twice as long.
 pub inline fn Runtime.step_collector(edit self) -> CollectorStep {
-  claim never panics
+  claim never panics except [count.one_more]
 
   // Each step brings the end of the phase nearer, unless it waits for a task that can answer.
   claim match result {
     :posted(_) | :finished => true
-    :waiting_for(id) => identical(self, old self) and @is_awaited(id)
+    :waiting_for(id) =>
+      identical(@heap, old @heap) and identical(@roster, old @roster) and @is_awaited(id)
     else => @work_left() < (old self).work_left()
   }
+
+  claim if result is :stood_in_for(id) { @has_only_stepped(id, old self) }
 
   step = @collector.step(edit @roster, edit @heap)
 
@@ -275,7 +283,7 @@ pub inline fn Runtime.step_collector(edit self) -> CollectorStep {
 // Steps the collector until it finishes a cycle or has to wait. Returns the task that it's waiting
 // for, or none if it finished. The wait counts as one step of its patience.
 pub fn Runtime.run_collector(edit self) -> TaskId? {
-  claim never panics
+  claim never panics except [count.one_more]
   claim terminates
   claim match result {
     some(id) => @is_awaited(id)

@@ -3,7 +3,7 @@
 part contents, garbage
 
 import ./heap { Link, ObjectHeap, Slot, empty }
-import ./onthefly { Operation, Runtime, TaskId }
+import ./onthefly { Operation, Patience, Runtime, TaskId }
 import ./progress { answer_steps_left, write_steps_left }
 import ./safety
 import ./task { Task, Write }
@@ -11,6 +11,7 @@ import ./task { Task, Write }
 // Everything that a caller can make happen. The Runtime's other calls are loops of these.
 pub type Move =
   | collect
+  | set_patience(Patience?)
   | start(variable_count: Size)
   | spawn(parent: TaskId, argument: Int, variable_count: Size)
   | sleep(TaskId)
@@ -22,6 +23,7 @@ pub type Move =
 fn make(edit runtime: Runtime, move: Move) {
   match move {
     :collect => _ = runtime.step_collector()
+    :set_patience(patience) => runtime.set_patience(patience)
     :start(count) => _ = runtime.start(count)
     :spawn(parent, argument, count) => _ = runtime.spawn(parent, argument, count) catch _ { return }
     :sleep(id) => runtime.sleep(id) catch _ {}
@@ -35,7 +37,7 @@ fn make(edit runtime: Runtime, move: Move) {
 // Whether this is a move that the task itself makes.
 fn Move.is_by(self, id: TaskId) -> Bool {
   match self {
-    :collect | :start(_) => false
+    :collect | :set_patience(_) | :start(_) => false
     :spawn(mover, _, _) | :begin(mover, _) => mover == id
     :sleep(mover) | :wake(mover) | :end(mover) | :step(mover) => mover == id
   }
@@ -72,14 +74,23 @@ proof fn reaches_only_usable(runtime: Runtime, root: Slot, path: [Size]) {
   if path.size > 0 { reaches_only_usable(runtime, root, path[..path.size - 1]) }
 }
 
-// Nobody else can stop a task that's awake, or change anything about it.
+// Whether a move is a step of the collector's in which it may stand in for a task.
+spec fn may_stand_in(runtime: Runtime, move: Move, task: Task) -> Bool {
+  move == :collect
+    and runtime.collector.is_out_of_patience()
+    and task.owes_answer(runtime.roster.posted)
+}
+
+// Nobody else can stop a task that's awake, or change anything about it except by standing in.
 pub fn leaves_others_alone(edit runtime: Runtime, move: Move, id: TaskId) {
   require id.number < runtime.roster.tasks.size
   spec before = (old runtime).roster.tasks[id.number]
 
   claim if not move.is_by(id) and before.activity is not :asleep {
-    runtime.roster.tasks[id.number] == before
+    runtime.roster.tasks[id.number] == before or may_stand_in(old runtime, move, before)
   }
+
+  claim if not move.is_by(id) and before.activity is :ready { runtime.status(id) == :ready }
 
   make(edit runtime, move)
 }
@@ -144,8 +155,11 @@ pub fn count_delay(edit runtime: Runtime, id: TaskId, schedule: [Move]) -> (Int,
     spec before = runtime.roster.tasks[id.number]
     make(edit runtime, move)
 
-    // Only two moves affect a task that's busy.
-    prove move == :step(id) or move == :end(id) or runtime.roster.tasks[id.number] == before
+    // Only three moves affect a task that's busy.
+    prove move == :step(id)
+      or move == :end(id)
+      or move == :collect
+      or runtime.roster.tasks[id.number] == before
   }
 
   (write_steps, answer_steps)
@@ -155,7 +169,7 @@ pub fn count_delay(edit runtime: Runtime, id: TaskId, schedule: [Move]) -> (Int,
 // fails, and only a call that the task's status rules out isn't.
 fn is_awaited_turn(runtime: Runtime, move: Move) -> Bool {
   (id, is_possible) = match move {
-    :collect | :start(_) => return false
+    :collect | :set_patience(_) | :start(_) => return false
     :spawn(id, _, _) | :sleep(id) | :begin(id, _) => (id, runtime.status(id) == :ready)
     :wake(id) => (id, runtime.status(id) == :asleep)
     :step(id) => (id, runtime.status(id) is not :asleep | :ended)

@@ -88,13 +88,13 @@ spec fn is_notice_safe(notice: Notice, posted: Notice, live_mark: Mark) -> Bool 
     and (notice.birth_mark == live_mark) == is_born_black
 }
 
-// A task runs no operation while only some of its variables are marked.
+// A task can run an operation while only some of its variables are marked, so it has to keep those
+// marked.
 spec fn are_variables_safe(task: Task, posted: Notice, heap: ObjectHeap) -> Bool {
   is_marking = posted.phase == :marking and task.owes_answer(posted)
-  (task.marked_count == 0 or (is_marking and task.activity is :answering | :asleep))
-    and every at, slot in task.variables {
-      may_hold(task, posted, heap, slot) and if at < task.marked_count { heap.is_marked(slot) }
-    }
+  (task.marked_count == 0 or is_marking) and every at, slot in task.variables {
+    may_hold(task, posted, heap, slot) and if at < task.marked_count { heap.is_marked(slot) }
+  }
 }
 
 // What a write read may have been replaced before it stores. So if the snapshot's link isn't

@@ -194,8 +194,8 @@ pub spec fn Task.refers_to(self, slot: Slot) -> Bool {
   }
 }
 
-// A step comes by an object only by loading or allocating it, and marks or stores only one that
-// the task already referred to.
+// A step comes by an object only by loading or allocating it, stores only one that the task already
+// referred to, and marks only one that it referred to or has just come by.
 pub spec fn Task.has_stayed_within_reach(
   self,
   was: Task,
@@ -217,7 +217,7 @@ pub spec fn Task.has_stayed_within_reach(
         slot < after.marks.size
           and if after.numbers[slot] == before.numbers[slot] {
             after.marks[slot] == before.marks[slot]
-              or (was.refers_to(slot) and after.is_marked(slot))
+              or ((was.refers_to(slot) or @refers_to(slot)) and after.is_marked(slot))
           } else {
             not before.has(slot) and after.numbers[slot] > before.numbers[slot]
           }
@@ -256,6 +256,9 @@ fn Task.perform(edit self, operation: Operation, edit heap: ObjectHeap) {
     :clear(variable) => @set(variable, empty, edit heap)
     :load(into, object, field) => {
       slot = heap.load(@object_in(object), checked_field(heap, field))
+
+      // This shows that it hasn't been freed, and so that marking it can't panic.
+      prove slot == heap.target(Link { slot: @variables[object], field })
       @set(into, slot, edit heap)
     }
     :store(object, field, from) => {
@@ -309,6 +312,9 @@ pub fn Task.step(edit self, posted: Notice, edit heap: ObjectHeap) {
 // an interruption, and a ready task stays ready.
 pub fn Task.stand_in(edit self, posted: Notice, edit heap: ObjectHeap) {
   require @owes_answer(posted), @activity is not :asleep
+  claim safety.is_kept(old self, self, posted, old heap, heap)
+  claim @has_stayed_within_reach(old self, old heap, heap)
+  claim progress.has_had_turn(old self, self, posted)
 
   if @status() == :writing { return @step(posted, edit heap) }
   @work_on_answer(posted, edit heap)
