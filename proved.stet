@@ -1,9 +1,10 @@
 // Laws about whole schedules. This file is only here for its proofs, and users can't import it.
 
-part contents, garbage
+part contents, garbage, patience
 
 import ./heap { Link, ObjectHeap, Slot, empty }
 import ./onthefly { Operation, Patience, Runtime, TaskId }
+import ./phase { Notice }
 import ./progress { answer_steps_left, write_steps_left }
 import ./safety
 import ./task { Task, Write }
