@@ -49,6 +49,9 @@ pub type Runtime {
   claim @heap.most_left_to_trace() <= @heap.capacity * @heap.field_count
   claim @collector.last_unswept < @heap.marks.size
 
+  // There's a report of the cycle under way just when there's such a cycle.
+  claim (@ledger.current is not none) == @collector.is_collecting
+
   // Each interruption is counted from 0.
   claim every each in @roster.tasks { each.activity is :answering or each.interruption == 0 }
 
@@ -319,10 +322,18 @@ pub fn Runtime.is_collecting(self) -> Bool { @collector.is_collecting }
 
 // What has happened so far in the cycle under way, if there is one. Making a report sorts its
 // tasks, so it costs more than a step does.
-pub fn Runtime.current_report(self) -> CycleReport? { @ledger.current?.report() }
+pub fn Runtime.current_report(self) -> CycleReport? {
+  claim report.shows(result, @ledger.current)
+
+  @ledger.current?.report()
+}
 
 // What happened in the last cycle that finished, if any has.
-pub fn Runtime.last_report(self) -> CycleReport? { @ledger.last?.report() }
+pub fn Runtime.last_report(self) -> CycleReport? {
+  claim report.shows(result, @ledger.last)
+
+  @ledger.last?.report()
+}
 
 // The object that one of a task's variables holds, if any.
 pub fn Runtime.object_in(self, id: TaskId, variable: Int) -> Object? fails Refusal {

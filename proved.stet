@@ -1,11 +1,12 @@
 // Laws about whole schedules. This file is only here for its proofs, and users can't import it.
 
-part contents, garbage, patience
+part contents, garbage, patience, reporting
 
 import ./heap { Link, ObjectHeap, Slot, empty }
 import ./onthefly { Operation, Patience, Runtime, TaskId }
 import ./phase { Notice }
 import ./progress { answer_steps_left, write_steps_left }
+import ./report { Tally }
 import ./safety
 import ./task { Task, Write }
 

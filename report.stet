@@ -28,10 +28,59 @@ pub type Tally {
   // answered, so a task has at most one in each handshake.
   pub readonly runs: List<Holdup> = [],
 }
+  claim every run in @runs { run.waits + run.stand_ins > 0 }
+
+pub spec fn waits_for(runs: [Holdup], task: TaskId) -> Int {
+  runs.sum(run => if run.task == task { run.waits } else { 0 })
+}
+
+pub spec fn stand_ins_for(runs: [Holdup], task: TaskId) -> Int {
+  runs.sum(run => if run.task == task { run.stand_ins } else { 0 })
+}
+
+spec fn is_total_of(holdup: Holdup, runs: [Holdup]) -> Bool {
+  holdup.waits == waits_for(runs, holdup.task)
+    and holdup.stand_ins == stand_ins_for(runs, holdup.task)
+    and holdup.waits + holdup.stand_ins > 0
+}
+
+spec fn comes_before(first: Holdup, second: Holdup) -> Bool {
+  lead = first.waits + first.stand_ins - second.waits - second.stand_ins
+  lead > 0 or (lead == 0 and first.task.number < second.task.number)
+}
+
+// Whether a report has a tally's counts, and lists each of its tasks once and in order.
+pub spec fn Tally.is_shown_by(self, report: CycleReport) -> Bool {
+  holdups = report.holdups
+  (report.number, report.freed, report.refused) == (@number, @freed, @refused)
+    and (every holdup in holdups { is_total_of(holdup, @runs) })
+    and (every run in @runs {
+      any holdup in holdups { holdup.task == run.task }
+    })
+    and every at in 1..holdups.size { comes_before(holdups[at - 1], holdups[at]) }
+}
+
+pub spec fn shows(report: CycleReport?, tally: Tally?) -> Bool {
+  if tally is some(counts) {
+    report is some(shown) and counts.is_shown_by(shown)
+  } else {
+    report is none
+  }
+}
 
 pub fn Tally.report(self) -> CycleReport {
+  claim @is_shown_by(result)
+
   var totals = Map<TaskId, Holdup>()
-  for run in @runs {
+  for at, run in @runs {
+    invariant every task, total in totals { total.task == task and is_total_of(total, @runs[..at]) }
+    invariant every task: TaskId {
+      totals.has(task)
+        or (waits_for(@runs[..at], task) == 0 and stand_ins_for(@runs[..at], task) == 0)
+    }
+
+    invariant every earlier in @runs[..at] { totals.has(earlier.task) }
+
     edit total = totals.get_or_insert(run.task, Holdup { task: run.task })
     total.waits += run.waits
     total.stand_ins += run.stand_ins
@@ -44,23 +93,15 @@ pub fn Tally.report(self) -> CycleReport {
 
 fn Tally.record_step(edit self, step: CollectorStep) {
   match step {
-    :waiting_for(task) => {
-      edit run = @runs[@run_for(task)]
-      run.waits = one_more(run.waits)
-    }
-    :stood_in_for(task) => {
-      edit run = @runs[@run_for(task)]
-      run.stand_ins = one_more(run.stand_ins)
+    :waiting_for(task) | :stood_in_for(task) => {
+      if @runs.last()?.task != task { @runs.push(Holdup { task }) }
+      edit run = @runs[@runs.size - 1]
+      edit steps = if step is :waiting_for(_) { run.waits } else { run.stand_ins }
+      steps = one_more(steps)
     }
     :freed(_) => @freed = one_more(@freed)
     :posted(_) | :helped(_) | :checked(_) | :traced | :passed_over | :finished => {}
   }
-}
-
-// Returns the position of the last run, after starting one if that was another task's.
-fn Tally.run_for(edit self, task: TaskId) -> Size {
-  if @runs.last()?.task != task { @runs.push(Holdup { task }) }
-  @runs.size - 1
 }
 
 pub type Ledger { pub readonly current: Tally? = none, pub readonly last: Tally? = none }
