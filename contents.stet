@@ -29,6 +29,8 @@ spec fn may_overwrite(move: Move, id: TaskId, variable: Int) -> Bool {
 pub fn keeps_fields(edit runtime: Runtime, move: Move, link: Link) {
   claim if runtime.heap.has(link.slot) and not may_store(old runtime, move, link) {
     runtime.heap.target(link) == (old runtime).heap.target(link)
+  } by {
+    cases move
   }
 
   make(edit runtime, move)

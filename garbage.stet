@@ -79,7 +79,25 @@ fn collect_with_garbage(
     is_doomed(runtime, garbage, numbers)
   }
 
-  runtime.step_collector() is :finished
+  spec before = runtime.heap
+  spec is_sweeping = runtime.posts_left() == 0
+  step = runtime.step_collector()
+  spec after = runtime.heap
+
+  // Standing in is a task's own step, so it can no more reach the garbage than the task can.
+  prove if step is :stood_in_for(_) {
+    every slot in garbage { after.marks[slot] == before.marks[slot] }
+  }
+
+  prove is_sweeping or every task in runtime.roster.tasks {
+    every slot in garbage { not task.refers_to(slot) }
+  }
+
+  prove is_sweeping or every link: Link {
+    garbage.has(link.slot) or not garbage.has(after.target(link))
+  }
+
+  step is :finished
 }
 
 spec fn is_unreachable(runtime: Runtime, garbage: [Slot]) -> Bool {
