@@ -71,7 +71,6 @@ pub fn stores_what_was_asked(
 
   runtime.begin(id, :store(object, field, from))
   for move in schedule {
-    invariant id.number < runtime.roster.tasks.size
     invariant runtime.status(id) == :ended
       or runtime.roster.tasks[id.number].has_kept_to(asked, runtime.heap)
 

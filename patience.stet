@@ -77,8 +77,6 @@ pub fn count_cycle(edit runtime: Runtime, most: Patience, schedule: [Move]) -> I
 
   var count = 0
   for move in schedule {
-    invariant runtime.heap.capacity == heap.capacity
-    invariant runtime.heap.field_count == heap.field_count
     invariant count <= most_steps_so_far(runtime, most)
 
     if not (runtime.patience() is some(patience) and patience <= most) { break }

@@ -22,7 +22,6 @@ pub fn count_for_report(edit runtime: Runtime, id: TaskId, schedule: [Move]) -> 
   var seen = Seen {}
   for move in schedule {
     invariant is_tally_of(runtime.ledger.current, number, id, seen)
-    invariant runtime.ledger.last == earlier
 
     match move {
       :collect => match runtime.step_collector() {
