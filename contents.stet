@@ -29,11 +29,18 @@ spec fn may_overwrite(move: Move, id: TaskId, variable: Int) -> Bool {
 pub fn keeps_fields(edit runtime: Runtime, move: Move, link: Link) {
   claim if runtime.heap.has(link.slot) and not may_store(old runtime, move, link) {
     runtime.heap.target(link) == (old runtime).heap.target(link)
-  } by {
-    cases move
   }
 
-  make(edit runtime, move)
+  if move != :collect { return make(edit runtime, move) }
+  step = runtime.step_collector()
+
+  // Standing in changes a field only in the last step of a write.
+  prove if step is :stood_in_for(id) {
+    task = (old runtime).roster.tasks[id.number]
+    may_stand_in(old runtime, move, task)
+      and (is_about_to_store(task, link)
+        or runtime.heap.target(link) == (old runtime).heap.target(link))
+  }
 }
 
 spec fn may_store(runtime: Runtime, move: Move, link: Link) -> Bool {
