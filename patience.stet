@@ -67,10 +67,9 @@ pub fn count_waits(edit runtime: Runtime, schedule: [Move]) -> (Int, Patience?) 
   (waits, patience)
 }
 
-// Follows any schedule from rest to the end of a cycle, for as long as the patience is at most
+// Follows any schedule from any point to the end of a cycle, for as long as the patience is at most
 // `most`, and counts every step of the collector's. No task has to take a single step.
 pub fn count_cycle(edit runtime: Runtime, most: Patience, schedule: [Move]) -> Int {
-  require not runtime.is_collecting()
   spec heap = (old runtime).heap
 
   claim result <= 5 * (most + 1 + task_steps(runtime)) + heap.capacity * (heap.field_count + 1) + 1
