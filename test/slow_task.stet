@@ -55,7 +55,9 @@ fn Outcome.figures(self) -> Text {
 
 const cases: List<(FifthTask, Patience?, Text)> = [
   (:steps_every(1), none, "none; 0 refused; 1 listed; task 4, 84 + 0"),
+  (:steps_every(1), 100, "none; 0 refused; 1 listed; task 4, 84 + 0"),
   (:asleep, none, "none; 0 refused; 1 listed; task 3, 76 + 0"),
+  (:asleep, 100, "none; 0 refused; 1 listed; task 3, 76 + 0"),
   (:steps_every(1000), none, "83%; 49968 refused; 1 listed; task 4, 109965 + 0"),
   (:steps_every(1000), 10_000, "66%; 19946 refused; 1 listed; task 4, 49915 + 7"),
   (:steps_every(1000), 2000, "14%; 1496 refused; 1 listed; task 4, 10000 + 9"),
