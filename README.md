@@ -3,9 +3,9 @@
 An on-the-fly garbage collector for simulated tasks, after Doligez, Leroy and Gonthier. It changes
 phase through a separate handshake with each task, so there is never a moment when all of them are
 stopped. Several can be answering at once, but none waits for another, or for the collector. A slow
-task does delay the collector, and so the others can run out of room (see "What a slow task costs").
-Nothing runs by itself: you choose who takes each step, so you can try any interleaving and repeat
-it exactly.
+task does delay the collector, and so the others can run out of room, unless you limit the wait (see
+"Patience"). Nothing runs by itself: you choose who takes each step, so you can try any interleaving
+and repeat it exactly.
 
 Add it to a program with `stet add DIR local/onthefly`, where DIR is this folder.
 
@@ -55,6 +55,8 @@ demo/main.stet interleaves single steps, and prints a cycle as a timeline. Build
 | Manage tasks | `start`, `spawn`, `sleep`, `wake`, `end` |
 | Take one step | `begin(task, operation)` if its `status` is `:ready`, and otherwise `step(task)`; `step_collector()` |
 | Take many | `run(task, operation)`, `catch_up(task)`, `run_collector()` |
+| Limit the collector's waits | `set_patience`, `patience` |
+| See who held it up | `current_report`, `last_report` |
 | Look | `longest_interruption`, `phase_of`, `posted_phase`, `is_collecting`, `object_in`, `is_freed`, `object_count` |
 
 An operation is `:allocate`, `:assign`, `:clear`, `:load` or `:store`, on the task's own numbered
@@ -64,8 +66,8 @@ slow task like any other.
 
 ## A cycle
 The collector posts each phase, and waits until every task has answered. It answers for those that
-are asleep, and a new task starts in the posted phase. Each task writes by the last phase that it
-answered.
+are asleep, and stands in for the rest once its patience is used up. A new task starts in the posted
+phase. Each task writes by the last phase that it answered.
 
 | Phase | To answer, a task | A write marks | Then the collector |
 |-|-|-|-|
@@ -82,46 +84,118 @@ all at once, so weak memory ordering isn't simulated.
 ## What a slow task costs
 The others keep running only while the heap has room. A cycle waits for each task five times, and
 frees nothing until the last of those. If the heap fills meanwhile, every allocation fails with
-`:heap_full`, however much of the heap is garbage. A task that stays awake and never takes a step
-stops all freeing for good.
+`:heap_full`, however much of the heap is garbage. With no patience, a task that stays awake and
+never takes a step stops all freeing for good.
 
 For example, take a heap of 10,000, four tasks that keep allocating into one variable with a step on
 each tick, and a collector with eight steps on each tick. Every task has four variables. Only four
 objects are ever reachable, but over a million ticks (test/slow_task.stet):
 
-| If a fifth task | Allocations refused |
-|-|-|
-| takes a step on each tick | none |
-| is asleep | none |
-| takes a step every 1,000 ticks | 83% |
+| If a fifth task | Refused with no patience | With a patience of 100 |
+|-|-|-|
+| takes a step on each tick | none | none |
+| is asleep | none | none |
+| takes a step every 1,000 ticks | 83% | none |
+| stays awake and never steps | over 99% | none |
 
-So put a task to `sleep` before a long pause, or leave room for all that's allocated in two cycles.
+So put a task to `sleep` before a pause that's planned, and set a patience for those that aren't.
+
+## Patience
+A patience is the most steps that the collector spends waiting in one handshake, for all tasks
+together. It starts as `none`, which is no limit. You can change it at any time, and the waits that
+the handshake has already had count toward the new one. Once it's used up, the collector *stands in*
+for any task that it would have waited for, and that step is `:stood_in_for(task)`.
+
+| If the task is | The collector | And the task |
+|-|-|-|
+| ready | marks one variable, or answers | stays ready, even with its variables half marked |
+| writing | takes the write's next step | is answering once the write has stored |
+| answering | marks the next variable, or answers | is ready once the answer is given |
+
+The task can come back at any point and carry on by itself, and only its own steps count as its
+interruption. Since the collector can change a task's `status`, read that just before you choose
+between `begin` and `step`.
+
+`current_report` covers the cycle under way, and `last_report` the last that finished, with or
+without a patience. Each lists the tasks that the collector waited or stood in for, with the most
+steps first. No older reports are kept.
+
+```stet
+import local/onthefly { Runtime }
+
+fn main() {
+  var runtime = Runtime(capacity: 10, field_count: 1)
+  runtime.set_patience(2)
+  stalled = runtime.start(variable_count: 3)
+  for _ in 0..2 { runtime.run(stalled, :allocate(into: 0)) }
+
+  // The task takes no more steps, and the cycle finishes anyway.
+  while runtime.run_collector() is not none {}
+
+  if runtime.last_report() is some(report) {
+    Console.print("cycle {report.number}: {report.freed} freed, {report.refused} refused")
+    for each in report.holdups {
+      Console.print("{each.task}: {each.waits} waits, {each.stand_ins} steps of standing in")
+    }
+  }
+}
+```
+```text
+cycle 1: 1 freed, 0 refused
+task 0: 10 waits, 8 steps of standing in
+```
+
+### Choosing one
+Run your real load, and read the reports. If no cycle finishes, `current_report` says who's at fault.
+1. While `refused` is above 0 and the first task has many waits, lower the patience.
+2. If tasks that aren't slow show steps of standing in, it's lower than it needs to be. That does
+   them no harm, but the collector is doing their work, and they clutter the report.
+3. Choose a value well inside those two bounds. If allocations are refused even at 0, waiting isn't
+   the cause, and you need a larger heap or more steps for the collector.
+
+Here's the heap above, with the fifth task stepping every 1,000 ticks. The last three columns are
+from the last finished report, in which the fifth task always comes first.
+
+| Patience | Refused in all | `refused` | Its waits + standing in | Other tasks listed |
+|-|-|-|-|-|
+| none | 83% | 49,968 | 109,965 + 0 | 0 |
+| 10,000 | 66% | 19,946 | 49,915 + 7 | 0 |
+| 2,000 | 14% | 1,496 | 10,000 + 9 | 0 |
+| 1,000 | none | 0 | 5,000 + 9 | 0 |
+| 100 | none | 0 | 500 + 9 | 0 |
+| 10 | none | 0 | 50 + 9 | 4 |
+
+So 2,000 is too high and 10 is too low, and 100 leaves room on both sides.
 
 ## What's proved
 These hold for any number of objects, fields, tasks and variables, and on any schedule. The names
-are laws in proved.stet, contents.stet and garbage.stet, or the methods that have the claims.
+are laws in proved.stet and its parts, or the methods that have the claims. They cover standing in,
+and any change of patience.
 
 **What's freed**
 - No object that a task can reach is freed, or loses its slot to another
   (`keeps_what_is_reachable`; safety.stet says why).
 - What's unreachable when a cycle begins has been freed when it ends (`frees_garbage`).
-- The collector frees just the objects that it reports, and changes no variable and no field of an
-  object that it keeps (`Collector.step`).
+- The collector frees just the objects that it reports, and changes no variable (`Collector.step`).
+  It changes no field of an object that it keeps, except to store the write of a task that it's
+  standing in for (`step_collector`).
 
 **What a task holds**
 - A variable keeps its object until its own task overwrites it or ends (`keeps_variables`), and
   `object_in` names that object. A new task's variables are empty, but for a spawn's argument.
-- A field keeps its object until a task stores to it or it's freed, and a new object's fields are
-  empty (`keeps_fields`). A write ends by storing what was asked, unless its task is ended first
-  (`stores_what_was_asked`).
+- A field keeps its object until a task's write stores to it or it's freed, and a new object's
+  fields are empty (`keeps_fields`). A write ends by storing what was asked, whoever takes its
+  steps, unless its task is ended first (`stores_what_was_asked`).
 - Any other operation that's accepted has its effect at once. One that's refused changes no variable
   and no object (`begin`).
 
 **Handshakes**
 - While any task that hasn't ended has yet to acknowledge the posted phase, the collector doesn't
-  post another, trace or free. Its only change to the heap is to mark what's in a sleeping task's
-  variables (`Collector.step`).
-- It only waits for a task that's awake and has yet to answer (`step_collector`).
+  post another, trace or free. Unless it stands in, its only change to the heap is to mark what's in
+  a sleeping task's variables (`Collector.step`).
+- It only waits or stands in for a task that's awake and has yet to answer. It stands in just when a
+  patience is set and the waits since the last post have reached it (`Collector.step`,
+  `count_waits`).
 - A cycle finishes if the collector, and each task that it waits for, keep getting turns. No amount
   of starting, sleeping, waking, ending, allocating or writing prevents that. A cycle has exactly
   five phases (`count_posts`), and each has a limit that's fixed when it's posted
@@ -134,21 +208,41 @@ are laws in proved.stet, contents.stet and garbage.stet, or the methods that hav
   | Then, in `tracing` | `capacity` × `field_count` |
   | Then, in `quiet` | `capacity` |
 
-  A task that starts adds to later handshakes, and nothing limits how long a slow task takes to
-  use its turn.
+  A task that starts adds to later handshakes. With no patience, nothing limits how long a slow task
+  takes to use its turn.
+
+**Patience**
+- While a patience is set, a cycle finishes within this many of the collector's steps, waits
+  included, even if no task ever takes a step (`count_cycle`):
+
+  5 × (patience + 1 + tasks) + `capacity` × (`field_count` + 1) + 1
+
+  That holds from any point in a cycle. Here "patience" is the highest that's set from then on, and
+  "tasks" is variables + 6 for each task that has been started by the time the cycle finishes.
+- Standing in does what the table in "Patience" says. It changes no variable, no reported
+  interruption and no other task, and marks at most one object. Each step brings a write nearer its
+  end, and the write is stored once (`stands_in_harmlessly`, `step_collector`, `keeps_fields`).
+
+**Reports**
+- There's a report of the cycle under way just when there's such a cycle. Its number is one more
+  than the last's. Its counts are exactly what `step_collector` and `begin` returned during the
+  cycle, and it becomes the last report as the cycle finishes (`count_for_report`,
+  `keeps_last_report`).
+- It lists each task that was waited or stood in for, once, and no other. The largest sum comes
+  first, and ties go to the task that started first (`current_report`, `last_report`).
 
 **Each task**
-- Neither the collector nor another task can pause or change a task that's awake
-  (`leaves_others_alone`). A task sleeps, wakes and ends only by the call that asks for that
-  (`sleeps_and_ends_only_when_asked`).
+- Neither the collector nor another task can pause a task that's ready, or change one that's awake
+  other than by standing in (`leaves_others_alone`). A task sleeps, wakes and ends only by the call
+  that asks for that (`sleeps_and_ends_only_when_asked`).
 - A ready task's operation is refused only if it names a variable or a field that doesn't exist,
   goes through an empty variable, or allocates when the heap has `capacity` objects, garbage
   included (`begin`). Nor can a handshake get a ready task's `spawn` or `sleep` refused, or a
   sleeping task's `wake`. The reason that each of those gives for a refusal is true.
 - A task finishes a write within three more steps of its own, and an answer within one step for each
   of its variables and one more (`count_delay`).
-- The interruption that's reported is exactly the most steps that the task has spent on one answer
-  (`count_interruption`), so it never exceeds that limit.
+- The interruption that's reported is exactly the most steps of its own that the task has spent on
+  one answer (`count_interruption`), so it never exceeds that limit.
 - A `step` marks at most one object. Nothing proves or tests that it does no other work that grows
   with the heap, though it has no loop.
 
@@ -159,24 +253,31 @@ are laws in proved.stet, contents.stet and garbage.stet, or the methods that hav
   way.
 
 No call that manages tasks or takes steps panics, and nor does `object_in`, given one of the
-runtime's own tasks and enough memory. The exceptions are a `spawn` of no variables, and the 2^63rd
-allocation. The laws about schedules cover the calls in proved.stet's `Move`, so a new call has to
-be added there.
+runtime's own tasks and enough memory. The exceptions are a `spawn` of no variables, and a count that
+reaches 2^63, such as of allocations or waits. The laws about schedules cover the calls in
+proved.stet's `Move`, so a new call has to be added there.
 
 ## What's only tested
 - Which objects a write marks in each phase. It's proved to mark enough.
 - `run` and `run_collector` do no more than the single steps that they stand for, and
   `run_collector` begins a cycle if none is under way. Only hand-written schedules test that.
-- The numbers in "What a slow task costs".
+- A new runtime has no patience and no reports, and a refusal in `run` is counted once.
+- The order in which the collector looks at tasks.
+- What's kept for reports doesn't grow as cycles go by. It's at most five entries for each task in
+  each of the two cycles. Measured by hand, 10 million cycles took the same memory as 1,000.
+- The numbers in "What a slow task costs" and "Choosing one".
 
 Tests also check the proved rules, apart from the proofs:
-- Random schedules run against a model that never frees (tests/model.tests).
-- Tasks that never let up run against the limits on each phase (tests/churn.tests).
+- Random schedules run against a model that never frees, and that works out each report for itself
+  (tests/model.tests).
+- Tasks that never let up, or that stall for good, run against the limits on each phase
+  (tests/churn.tests).
 - Every state of some small runtimes is visited, with up to three tasks or three objects: about
-  6.5 million by test/every_schedule.stet, and 70 million by slow/every_schedule.stet. In each, no
-  reachable object has been freed, and cycles finish if only the collector and the awaited task go
-  on from there.
+  7 million by test/every_schedule.stet, and 79 million by slow/every_schedule.stet. The collector
+  both waits and stands in wherever it can. In each state, no reachable object has been freed, and
+  cycles finish if only the collector and the awaited task go on from there, or the collector alone
+  with a patience of 0.
 
-test/large.stet runs 20 million objects and a million tasks. On one machine an operation took 15 ns,
-and a cycle took 11 ns for each object that it kept, 4 ns for each that it freed and 90 ns for each
-task.
+test/large.stet runs 20 million objects and a million tasks. On one machine an operation took 7 ns,
+and a cycle took 5 ns for each object that it kept, 4 ns for each that it freed, and 60 ns for each
+task, or 70 if it stood in for them all. Reading a report took 200 ns for each task in it.
