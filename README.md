@@ -146,7 +146,7 @@ task 0: 10 waits, 8 steps of standing in
 ```
 
 ### Choosing one
-Run your real load, and read the reports. If no cycle finishes, `current_report` says who's at fault.
+Run your real load, and read the reports. If no cycle finishes, `current_report` says why.
 1. While `refused` is above 0 and the first task has many waits, lower the patience.
 2. If tasks that aren't slow show steps of standing in, it's lower than it needs to be. That does
    them no harm, but the collector is doing their work, and they clutter the report.
@@ -253,8 +253,8 @@ and any change of patience.
   way.
 
 No call that manages tasks or takes steps panics, and nor does `object_in`, given one of the
-runtime's own tasks and enough memory. The exceptions are a `spawn` of no variables, and a count that
-reaches 2^63, such as of allocations or waits. The laws about schedules cover the calls in
+runtime's own tasks and enough memory. The exceptions are a `spawn` of no variables, and a count
+that reaches 2^63, such as of allocations or waits. The laws about schedules cover the calls in
 proved.stet's `Move`, so a new call has to be added there.
 
 ## What's only tested
