@@ -1,7 +1,14 @@
 # Notes
 
 ## Open questions about the spec
-None. The owner has settled the earlier ones, and the answers are among the rules below.
+1. **Is it right to refuse a recall of an object that leads to a freed one?** The ticket lets a task
+   recall any object that hasn't been freed. But the sweep frees one object in each step, so it can
+   have freed Y and not yet X, whose field holds Y. Recalling X would break rule 1, which outranks
+   the ticket. So just those recalls are refused as gone, though `is_freed` is still false.
+2. **May a recall's one step do more than a fixed amount of work?** Once tracing has ended, a recall
+   of an object that the cycle didn't find has to look at all the garbage that it leads to. That's
+   one step, as the ticket asks, but it takes time in proportion to that garbage. Refusing all such
+   recalls would take a fixed time, but would also refuse objects that are whole.
 
 ## Rules that must always hold
 1. An object that a task can reach is never freed, however the steps interleave, including those in
@@ -12,11 +19,14 @@ None. The owner has settled the earlier ones, and the answers are among the rule
    them up, and patience is its cure.
 4. The limit on my task's longest interruption depends only on how many variables it has.
 5. A task that starts, sleeps or ends never leaves the collector waiting forever.
-6. What's unreachable when a cycle begins has been freed when that cycle ends.
+6. What's unreachable when a cycle begins has been freed when that cycle ends, unless a task recalls
+   it meanwhile, or recalls an object that leads to it. Keeping a name keeps nothing alive.
 7. What my task can reach changes only when it or another task asks for that.
 8. With a patience set, every cycle finishes within a limited number of the collector's steps,
    whatever the tasks do or fail to do.
 9. Standing in never pauses a task that's ready, changes a variable or loses a write.
+10. A recall gives exactly the object that was named, or is refused and changes no variable and no
+    object.
 
 ## Other rules
 - A task's variables are the only roots. An object that no task holds or can reach is garbage.
@@ -35,6 +45,15 @@ None. The owner has settled the earlier ones, and the answers are among the rule
   and panics.
 - A task or an object from another runtime is the caller's bug, and isn't detected. The call either
   panics, or takes it for one of this runtime's own, so `end` could end the wrong task.
+
+### Recall
+- Any ready task can recall any object, in any phase and on a full heap. It takes one step, and the
+  object's fields are as they were left.
+- It's refused as gone if the object has been freed, even if a newer one has its room, or if it
+  leads to one that has been. An object that's gone stays gone.
+- A task that isn't ready, and then a variable that doesn't exist, are refused first. Accepted or
+  refused, a ready task then looks for a handshake. A refusal as gone isn't counted in a report.
+- An object that's recalled during a cycle lasts until the next, even if it's dropped at once.
 
 ### Patience
 - A patience is a whole number from 0 up, or none, as it is at first. A change applies from the
