@@ -20,6 +20,7 @@ spec fn may_overwrite(move: Move, id: TaskId, variable: Int) -> Bool {
   :begin(mover, operation) = move else return move == :end(id)
   mover == id and match operation {
     :allocate(into) | :assign(into, _) | :clear(into) | :load(into, _, _) => into == variable
+    :recall(into, _) => into == variable
     :store(_, _, _) => false
   }
 }

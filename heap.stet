@@ -242,6 +242,20 @@ pub fn ObjectHeap.mark(edit self, slot: Slot) {
   @gray.push(slot)
 }
 
+// Keeps a named object through this cycle and returns its slot, or returns none if it's gone.
+// Nothing may refer to it, so the collector wouldn't find it unless it was marked here.
+pub fn ObjectHeap.recall(edit self, object: Object, will_trace: Bool) -> Slot? {
+  if @is_freed(object) { return none }
+  if will_trace {
+    @mark(object.slot)
+  } else if @marks[object.slot] != @live_mark {
+    // The sweep may have freed what it refers to.
+    return none
+  }
+
+  object.slot
+}
+
 // Marks what one field of a gray object refers to. Returns false if nothing was left to trace.
 pub fn ObjectHeap.trace_field(edit self) -> Bool {
   claim result == (old self).has_gray()

@@ -5,7 +5,7 @@
 // answers in the middle of a write, and it runs an operation between any two answers, however
 // quickly the collector posts them.
 
-import ./heap { Link, ObjectHeap, Slot, empty }
+import ./heap { Link, Object, ObjectHeap, Slot, empty }
 import ./phase { Notice }
 import ./progress
 import ./safety
@@ -16,6 +16,7 @@ pub type Operation =
   | assign(into: Int, from: Int)
   | clear(variable: Int)
   | load(into: Int, object: Int, field: Int)
+  | recall(into: Int, name: Object)
   | store(object: Int, field: Int, from: Int)
 
 pub type Status = ready | writing | answering | asleep | ended
@@ -27,6 +28,7 @@ pub type Refusal =
   | no_such_field(Int)
   | empty_variable(Int)
   | heap_full
+  | gone(Object)
 
 pub Refusal is Shown {
   fn text(self) -> Text {
@@ -37,6 +39,7 @@ pub Refusal is Shown {
       :no_such_field(field) => "objects have no field {field}"
       :empty_variable(variable) => "variable {variable} holds no object"
       :heap_full => "the heap is at its capacity"
+      :gone(object) => "{object} is gone"
     }
   }
 }
@@ -105,6 +108,7 @@ pub spec fn Task.can_do(self, operation: Operation, heap: ObjectHeap) -> Bool {
     :allocate(into) => @has_variable(into) and heap.object_count() < heap.capacity
     :assign(into, from) => @has_variable(into) and @has_variable(from)
     :clear(variable) => @has_variable(variable)
+    :recall(into, name) => @has_variable(into) and not heap.is_freed(name)
     :load(variable, object, field) | :store(object, field, variable) => @has_variable(variable)
       and @has_variable(object)
       and @variables.get(object) != empty
@@ -130,12 +134,13 @@ pub spec fn Task.is_rightly_refused(
       and variable == object
       and @variables.get(object) == empty
     :heap_full => operation is :allocate(_) and heap.object_count() == heap.capacity
+    :gone(object) => operation is :recall(into, name) and object == name and @has_variable(into)
   }
 }
 
 spec fn Operation.names(self, variable: Int) -> Bool {
   match self {
-    :allocate(only) | :clear(only) => variable == only
+    :allocate(only) | :clear(only) | :recall(only, _) => variable == only
     :assign(first, second) | :load(first, second, _) | :store(first, _, second) =>
       variable == first or variable == second
   }
@@ -152,6 +157,7 @@ pub spec fn Task.has_begun(self, operation: Operation, before: Task, heap: Objec
     :clear(variable) => @held(variable) == empty
     :load(into, object, field) => Size.of(field) is some(at)
       and @held(into) == heap.target(Link { slot: before.held(object), field: at })
+    :recall(into, name) => heap.object_at(@held(into)) == name and not heap.is_freed(name)
     :store(object, field, from) => if @activity is :marking_overwritten(write, _) {
       write.object == @held(object) and write.field == field and write.target == @held(from)
     } else {
@@ -235,7 +241,7 @@ pub fn Task.begin(edit self, operation: Operation, posted: Notice, edit heap: Ob
 
   // Without this safe point, a task that kept retrying on a full heap would never answer, and so
   // nothing would ever be freed for it.
-  @perform(operation, edit heap) catch refusal {
+  @perform(operation, posted, edit heap) catch refusal {
     @reach_safe_point(posted)
     fail refusal
   }
@@ -243,7 +249,7 @@ pub fn Task.begin(edit self, operation: Operation, posted: Notice, edit heap: Ob
   if @activity is :ready { @reach_safe_point(posted) }
 }
 
-fn Task.perform(edit self, operation: Operation, edit heap: ObjectHeap) {
+fn Task.perform(edit self, operation: Operation, posted: Notice, edit heap: ObjectHeap) {
   proved require @activity is :ready
 
   match operation {
@@ -259,6 +265,13 @@ fn Task.perform(edit self, operation: Operation, edit heap: ObjectHeap) {
 
       // This shows that it hasn't been freed, and so that marking it can't panic.
       prove slot == heap.target(Link { slot: @variables[object], field })
+      @set(into, slot, edit heap)
+    }
+    :recall(into, name) => {
+      _ = @get(into)
+
+      // This goes by the posted phase, since the task's own doesn't say whether tracing has ended.
+      slot = heap.recall(name, posted.phase != :quiet) else fail Refusal.gone(name)
       @set(into, slot, edit heap)
     }
     :store(object, field, from) => {

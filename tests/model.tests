@@ -196,6 +196,7 @@ fn World.begin(edit self, at: Int, operation: Operation) {
     :assign(into, from) => task.variables[into] = task.variables[from]
     :clear(variable) => task.variables[variable] = none
     :load(into, object, field) => task.variables[into] = @fields[task.held(object)][field]
+    :recall(into, name) => task.variables[into] = name
     :store(object, field, from) => task.write = Write {
       object: task.held(object),
       field,

@@ -1,0 +1,119 @@
+import onthefly { Object, Phase, Refusal, Runtime, TaskId }
+import ./helpers { advance_to, allocate, collect }
+
+// A task with two empty variables, and two objects that nothing holds. The first refers to the
+// second, and the sweep comes to the second first.
+fn dropped_pair() -> (Runtime, TaskId, Object, Object) {
+  var runtime = Runtime(capacity: 10, field_count: 1)
+  id = runtime.start(2)
+  (x, y) = (allocate(edit runtime, id, 0), allocate(edit runtime, id, 1))
+  runtime.run(id, :store(object: 0, field: 0, from: 1))
+  for variable in 0..2 { runtime.run(id, :clear(variable)) }
+  (runtime, id, x, y)
+}
+
+// A task with one empty variable, and an object that nothing holds and that fills the heap.
+fn full_of_garbage() -> (Runtime, TaskId, Object) {
+  var runtime = Runtime(capacity: 1, field_count: 1)
+  id = runtime.start(1)
+  x = allocate(edit runtime, id, 0)
+  runtime.run(id, :clear(0))
+  (runtime, id, x)
+}
+
+fn sweep_until_freed(edit runtime: Runtime, object: Object) {
+  advance_to(edit runtime, :quiet)
+  while not runtime.is_freed(object) {
+    if runtime.step_collector() is :waiting_for(awaited) { runtime.catch_up(awaited) }
+  }
+}
+
+test "a recalled object has its fields as they were left, and is kept" {
+  var (runtime, id, x, y) = dropped_pair()
+  runtime.begin(id, :recall(into: 1, name: x))
+  expect runtime.status(id) == :ready and runtime.object_in(id, 1) == x
+  runtime.run(id, :load(into: 0, object: 1, field: 0))
+  expect runtime.object_in(id, 0) == y and runtime.object_count() == 2
+  collect(edit runtime)
+  expect not runtime.is_freed(x) and not runtime.is_freed(y)
+}
+
+test "a task can recall another's object, and it's freed once that task drops it" {
+  var runtime = Runtime(capacity: 10, field_count: 1)
+  (a, b) = (runtime.start(1), runtime.start(1))
+  x = allocate(edit runtime, a, 0)
+  runtime.run(b, :recall(0, x))
+  runtime.end(a)
+  collect(edit runtime)
+  expect runtime.last_report()?.freed == 0
+  runtime.run(b, :clear(0))
+  collect(edit runtime)
+  expect runtime.is_freed(x)
+}
+
+test "a recall works on a full heap" {
+  var (runtime, id, x) = full_of_garbage()
+  expect runtime.begin(id, :allocate(0)) fails :heap_full
+  runtime.begin(id, :recall(0, x))
+  expect runtime.object_in(id, 0) == x
+}
+
+test "a freed object is gone though a newer one has its room, and other refusals come first" {
+  var (runtime, id, x) = full_of_garbage()
+  collect(edit runtime)
+  expect runtime.begin(id, :recall(0, x)) fails :gone(x)
+  y = allocate(edit runtime, id, 0)
+  expect runtime.begin(id, :recall(0, x)) fails :gone(x)
+  expect runtime.object_in(id, 0) == y
+  expect runtime.begin(id, :recall(1, x)) fails :no_such_variable(1)
+
+  expect runtime.step_collector() == :posted(:recording)
+  expect runtime.begin(id, :recall(0, x)) fails :gone(x)
+  expect runtime.status(id) == :answering
+  expect runtime.begin(id, :recall(each(0, 1), x)) fails :not_ready(:answering)
+  expect runtime.current_report()?.refused == 0
+  expect "{Refusal.gone(x)}" == "object 1 is gone"
+}
+
+test "a task answers after a recall, and the cycle frees only what wasn't recalled" {
+  var runtime = Runtime(capacity: 10, field_count: 1)
+  id = runtime.start(1)
+  (x, y) = (allocate(edit runtime, id, 0), allocate(edit runtime, id, 0))
+  runtime.run(id, :clear(0))
+  expect runtime.step_collector() == :posted(:recording)
+  runtime.begin(id, :recall(0, x))
+  expect runtime.status(id) == :answering
+  collect(edit runtime)
+  expect runtime.is_freed(y) and not runtime.is_freed(x)
+  expect runtime.longest_interruption(id) == 2
+}
+
+test "a recall keeps what the object leads to, even if the task has marked its variables" {
+  var (runtime, id, x, y) = dropped_pair()
+  advance_to(edit runtime, each(:recording, :settling, :marking, :tracing))
+  if each(false, true) { runtime.catch_up(id) }
+  runtime.begin(id, :recall(0, x))
+  expect runtime.status(id) != :writing
+  collect(edit runtime)
+  runtime.run(id, :load(into: 1, object: 0, field: 0))
+  expect runtime.object_in(id, 1) == y and runtime.object_count() == 2
+}
+
+test "a recall into a variable that doesn't exist keeps nothing alive" {
+  var (runtime, id, x, _) = dropped_pair()
+  advance_to(edit runtime, each(Phase.all))
+  expect runtime.begin(id, :recall(2, x)) fails :no_such_variable(2)
+  collect(edit runtime)
+  expect runtime.object_count() == 0
+}
+
+test "an object is gone once the sweep has freed what it refers to, even if that room is reused" {
+  var (runtime, id, x, y) = dropped_pair()
+  sweep_until_freed(edit runtime, y)
+  held = if each(false, true) { allocate(edit runtime, id, 0) } else { none }
+  expect not runtime.is_freed(x)
+  expect runtime.begin(id, :recall(0, x)) fails :gone(x)
+  expect runtime.object_in(id, 0) == held
+  collect(edit runtime)
+  expect runtime.is_freed(x)
+}
