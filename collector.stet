@@ -131,6 +131,7 @@ pub inline fn Collector.step(
 
       // All that's reachable is black now, so even a write that's under way can't mark any more.
       proof safety.promises_are_met(heap, roster.posted)
+      heap.end_tracing()
       @last_unswept = heap.last_slot()
     }
   }

@@ -33,6 +33,8 @@ pub type ObjectHeap {
   pub readonly fields: List<Slot>,
   pub readonly numbers: List<Int> = [0],
   pub readonly allocation_count: Int = 0,
+  // What that count was when tracing last ended. A white object can't refer to any later one.
+  pub readonly count_before_sweep: Int = 0,
   pub readonly vacant_slots: List<Slot> = [],
   pub readonly gray: List<Slot> = [],
   // The fields that are left of the object that's being traced, as positions in `fields`.
@@ -249,11 +251,34 @@ pub fn ObjectHeap.recall(edit self, object: Object, will_trace: Bool) -> Slot? {
   if will_trace {
     @mark(object.slot)
   } else if @marks[object.slot] != @live_mark {
-    // The sweep may have freed what it refers to.
-    return none
+    // The sweep would free all that it leads to, so those turn black together. Doing so in one
+    // step holds up no other task's work, since none can reach a white object any more.
+    for slot in try @white_objects_from(object.slot) { @marks[slot] = @live_mark }
   }
 
   object.slot
+}
+
+// A white object and all the others that it leads to, or none if the sweep has freed any of them.
+fn ObjectHeap.white_objects_from(self, root: Slot) -> Set<Slot>? {
+  var found = Set.of([root]), done = 0
+  while done < found.size {
+    slot = found.key_at(done)
+    for field in 0..@field_count {
+      target = @load(slot, field)
+      if @is_vacant_or_new(target) { return none }
+      if @marks[target] != @live_mark { found.add(target) }
+    }
+
+    done += 1
+  }
+
+  found
+}
+
+// If a white object refers to such a slot, what was there has been freed.
+fn ObjectHeap.is_vacant_or_new(self, slot: Slot) -> Bool {
+  @marks[slot] == :vacant or @numbers[slot] > @count_before_sweep
 }
 
 // Marks what one field of a gray object refers to. Returns false if nothing was left to trace.
@@ -285,6 +310,8 @@ pub fn ObjectHeap.trace_field(edit self) -> Bool {
   @trace_at += 1
   true
 }
+
+pub fn ObjectHeap.end_tracing(edit self) { @count_before_sweep = @allocation_count }
 
 // Frees a slot's object if it's white, and returns whether it did.
 pub fn ObjectHeap.sweep(edit self, slot: Slot) -> Bool {

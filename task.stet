@@ -1,5 +1,6 @@
 // One simulated task. Each of its steps reads or writes at most one field, or marks one object, so
-// the collector and the other tasks can run between any two of those. The exception is in `set`.
+// the collector and the other tasks can run between any two of those. The exceptions are in `set`,
+// and in ObjectHeap.recall.
 //
 // A task looks for a new notice only at a safe point, which follows each operation. So it never
 // answers in the middle of a write, and it runs an operation between any two answers, however

@@ -117,3 +117,68 @@ test "an object is gone once the sweep has freed what it refers to, even if that
   collect(edit runtime)
   expect runtime.is_freed(x)
 }
+
+test "an object that's waiting to be swept can be recalled, with all that it leads to" {
+  var (runtime, id, x, y) = dropped_pair()
+  unrelated = allocate(edit runtime, id, 0)
+  runtime.run(id, :clear(0))
+  if each(false, true) {
+    sweep_until_freed(edit runtime, unrelated)
+  } else {
+    advance_to(edit runtime, :quiet)
+  }
+
+  runtime.begin(id, :recall(0, x))
+  expect runtime.status(id) != :writing
+
+  // Writes aren't recorded any more, so nothing could find the second object after this.
+  runtime.run(id, :load(into: 1, object: 0, field: 0))
+  runtime.run(id, :store(object: 0, field: 0, from: 0))
+  collect(edit runtime)
+  expect runtime.object_in(id, 1) == y and runtime.object_count() == 2
+}
+
+test "during the sweep, a recall doesn't keep what leads to the object" {
+  var (runtime, id, x, y) = dropped_pair()
+  advance_to(edit runtime, :quiet)
+  runtime.run(id, :recall(0, y))
+  collect(edit runtime)
+  expect runtime.is_freed(x) and not runtime.is_freed(y)
+}
+
+test "during the sweep, an object can be recalled if it refers to one that was kept" {
+  var (runtime, id, x, y) = dropped_pair()
+  runtime.run(id, :recall(1, y))
+  unrelated = allocate(edit runtime, id, 0)
+  runtime.run(id, :clear(0))
+  sweep_until_freed(edit runtime, unrelated)
+  runtime.run(id, :recall(0, x))
+  collect(edit runtime)
+  expect runtime.object_count() == 2
+}
+
+test "a ring can be recalled until the sweep frees part of it, and then none of it can" {
+  var runtime = Runtime(capacity: 10, field_count: 2)
+  id = runtime.start(2)
+  ring = List.filled_by(4, _ => allocate(edit runtime, id, 0))
+  for at, object in ring {
+    runtime.run(id, :recall(0, object))
+    runtime.run(id, :recall(1, ring[(at + 1) % ring.size]))
+    runtime.run(id, :store(object: 0, field: at % 2, from: 1))
+  }
+
+  for variable in 0..2 { runtime.run(id, :clear(variable)) }
+  is_whole = each(false, true)
+  if is_whole {
+    advance_to(edit runtime, :quiet)
+    runtime.run(id, :recall(0, each(ring)))
+  } else {
+    sweep_until_freed(edit runtime, ring[3])
+    for object in ring {
+      expect runtime.run(id, :recall(0, object)) fails :gone(object)
+    }
+  }
+
+  collect(edit runtime)
+  expect runtime.object_count() == if is_whole { ring.size } else { 0 }
+}
