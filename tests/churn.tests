@@ -1,16 +1,16 @@
 // Tasks that never let up, and that act between every two of the collector's steps, can't keep a
 // cycle going. The limits are worked out from README.md, with only the package's public calls.
 
-import onthefly { Patience, Phase, Runtime, TaskId }
+import onthefly { Object, Patience, Phase, Runtime, TaskId }
 import ./helpers { allocate }
 
 const capacity = 12
 const field_count = 2
 const variable_count = 3
 
-type Habit = starting | relaying | napping | growing_a_list | rewriting
+type Habit = starting | relaying | napping | growing_a_list | rewriting | recalling
 
-type Crowd { runtime: Runtime, worker: TaskId, task_count: Int = 1 }
+type Crowd { runtime: Runtime, worker: TaskId, names: List<Object>, task_count: Int = 1 }
 
 // Gives the worker one turn. Its variable 0 always holds the first object.
 fn Crowd.act(edit self, habit: Habit, turn: Int) {
@@ -39,7 +39,21 @@ fn Crowd.act(edit self, habit: Habit, turn: Int) {
       @runtime.begin(@worker, :assign(into: 1, from: 2))
     }
     :rewriting => @runtime.begin(@worker, :store(0, turn % field_count, turn % variable_count))
+    :recalling => @runtime.begin(@worker, :recall(2, @names[turn % @names.size])) catch :gone(_) {}
   }
+}
+
+// Leaves half of the heap as a list that nothing holds, and returns its objects.
+fn drop_a_list(edit runtime: Runtime, id: TaskId) -> List<Object> {
+  var names = List<Object>()
+  for _ in 0..capacity / 2 {
+    names.push(allocate(edit runtime, id, 2))
+    runtime.run(id, :store(object: 2, field: 0, from: 1))
+    runtime.run(id, :assign(into: 1, from: 2))
+  }
+
+  for variable in [1, 2] { runtime.run(id, :clear(variable)) }
+  names
 }
 
 fn phase_limit(phase: Phase, task_count: Int) -> Int {
@@ -66,7 +80,8 @@ fn check_phase_limits(patience: Patience?, turns_per_step: Int, stall_after: Int
   runtime.set_patience(patience)
   worker = runtime.start(variable_count)
   first = allocate(edit runtime, worker, 0)
-  var crowd = Crowd { runtime, worker }, phases = List<Phase>(), steps_left = 0, turn = 0
+  names = if habits.has(:recalling) { drop_a_list(edit runtime, worker) } else { [] }
+  var crowd = Crowd { runtime, worker, names }, phases = List<Phase>(), steps_left = 0, turn = 0
   loop {
     match crowd.runtime.step_collector() {
       :finished => break

@@ -26,7 +26,9 @@ type World {
   tasks: List<ModelTask> = [],
   fields: Map<Object, List<Object?>> = Map(),
   unfreed: Set<Object> = Set(),
+  // What was unreachable when the cycle began, less what recalls have led to since.
   garbage_at_cycle_start: List<Object> = [],
+  has_recalls: Bool,
   patience: Patience? = none,
   // The steps that the collector has spent waiting since it last posted a phase.
   waits: Int = 0,
@@ -58,8 +60,10 @@ fn World.report(self) -> CycleReport {
 
 fn steps_of(holdup: Holdup) -> Int { holdup.waits + holdup.stand_ins }
 
-fn World.reachable(self) -> Set<Object> {
-  var found = Set<Object>(), pending = @tasks.flat_map(task => task.variables)
+fn World.reachable(self) -> Set<Object> { @reachable_from(@tasks.flat_map(task => task.variables)) }
+
+fn World.reachable_from(self, take pending: List<Object?>) -> Set<Object> {
+  var found = Set<Object>()
   while pending.pop() is some(reference) {
     if reference is some(object) and not found.has(object) {
       found.add(object)
@@ -69,6 +73,8 @@ fn World.reachable(self) -> Set<Object> {
 
   found
 }
+
+fn World.is_gone(self, object: Object) -> Bool { not @unfreed.has_all(@reachable_from([object])) }
 
 fn World.garbage(self) -> List<Object> {
   reachable = @reachable()
@@ -172,12 +178,14 @@ fn World.land_write(edit self, at: Int) {
 }
 
 fn World.begin(edit self, at: Int, operation: Operation) {
+  is_gone = operation is :recall(_, name) and @is_gone(name)
   edit task = @tasks[at]
   @runtime.begin(task.id, operation) catch refusal {
     expect match operation {
       :allocate(_) => refusal == :heap_full and @unfreed.size == capacity
       :load(_, object, _) | :store(object, _, _) =>
         refusal == :empty_variable(object) and task.variables[object] is none
+      :recall(_, name) => refusal == :gone(name) and is_gone
       else => false
     }
 
@@ -196,7 +204,12 @@ fn World.begin(edit self, at: Int, operation: Operation) {
     :assign(into, from) => task.variables[into] = task.variables[from]
     :clear(variable) => task.variables[variable] = none
     :load(into, object, field) => task.variables[into] = @fields[task.held(object)][field]
-    :recall(into, name) => task.variables[into] = name
+    :recall(into, name) => {
+      expect not is_gone and @runtime.status(task.id) != :writing
+      task.variables[into] = name
+      recalled = @reachable_from([name])
+      @garbage_at_cycle_start.retain(object => not recalled.has(object))
+    }
     :store(object, field, from) => task.write = Write {
       object: task.held(object),
       field,
@@ -225,6 +238,12 @@ fn random_operation(edit rng: random.Rng, variable_count: Int) -> Operation {
   }
 }
 
+// Most names are of freed objects, so this favors the others.
+fn World.random_name(self, edit rng: random.Rng) -> Object {
+  names = if @unfreed.is_empty() or rng.below(8) == 0 { @fields.keys() } else { @unfreed.keys() }
+  names[rng.below(names.size)]
+}
+
 fn World.move_task(edit self, at: Int, edit rng: random.Rng) {
   id = @tasks[at].id
   variables = copy @tasks[at].variables
@@ -247,6 +266,8 @@ fn World.move_task(edit self, at: Int, edit rng: random.Rng) {
       id: child,
       variables: [variables[argument]] + List.filled(others, none),
     })
+  } else if choice >= 90 and @has_recalls {
+    @begin(at, :recall(into: 1 + rng.below(variables.size - 1), name: @random_name(edit rng)))
   } else {
     @begin(at, random_operation(edit rng, variables.size))
   }
@@ -272,10 +293,14 @@ test "every rule holds on a random schedule in which the patience keeps changing
   follow_random_schedule(seed, patiences: [none, 0, 0, 1, 3, 20])
 }
 
-fn follow_random_schedule(seed: u64, patiences: [Patience?]) {
+test "every rule holds on a random schedule in which tasks recall objects" (seed: u64) {
+  follow_random_schedule(seed, patiences: [none, 0, 0, 1, 3, 20], has_recalls: true)
+}
+
+fn follow_random_schedule(seed: u64, patiences: [Patience?], has_recalls: Bool = false) {
   var rng = random.new(seed), runtime = Runtime(capacity, field_count)
   first = ModelTask { id: runtime.start(3), variables: List.filled(3, none) }
-  var world = World { runtime, tasks: [first], every_id: [first.id] }
+  var world = World { runtime, tasks: [first], every_id: [first.id], has_recalls }
   world.begin(0, :allocate(0))
 
   // Steps come in bursts, so that a task is often left partway through a write while others go on.
