@@ -19,13 +19,20 @@ type Move =
   | collect(is_patient: Bool)
   | step(TaskId)
   | begin(TaskId, Operation)
+  | recall(TaskId, into: Int, slot: Slot)
   | sleep(TaskId)
   | wake(TaskId)
   | end(TaskId)
   | start(variable_count: Size)
   | spawn(parent: TaskId, argument: Int, variable_count: Size)
 
-type World { heap: ObjectHeap, roster: Roster, collector: Collector }
+type World {
+  heap: ObjectHeap,
+  roster: Roster,
+  collector: Collector,
+  // The objects that are still in the heap, but led to one that has been freed.
+  broken: List<Slot> = [],
+}
 
 // Returns how many states there were.
 pub fn explore(bounds: Bounds) -> Int {
@@ -78,6 +85,7 @@ fn World.moves(self, bounds: Bounds) -> List<Move> {
     for a in 0..task.variables.size {
       for count in vacancies { moves.push(:spawn(id, a, count)) }
       moves.extend([:begin(id, :allocate(a)), :begin(id, :clear(a))])
+      for slot in 1..=@heap.last_slot() { moves.push(:recall(id, a, slot)) }
       for b in 0..task.variables.size {
         if a != b { moves.push(:begin(id, :assign(a, b))) }
         for field in 0..bounds.fields {
@@ -95,6 +103,7 @@ fn World.make(edit self, move: Move) {
     :collect(is_patient) => @step_collector(is_patient)
     :step(id) => @roster.step(id, edit @heap)
     :begin(id, operation) => @roster.begin(id, operation, edit @heap)
+    :recall(id, into, slot) => @recall(id, into, slot)
     :sleep(id) => @roster.sleep(id)
     :wake(id) => @roster.wake(id)
     :end(id) => @roster.end(id)
@@ -103,11 +112,30 @@ fn World.make(edit self, move: Move) {
   }
 }
 
+fn World.recall(edit self, id: TaskId, into: Int, slot: Slot) {
+  is_gone = @heap.marks[slot] == :vacant or @broken.has(slot)
+  @roster.begin(id, :recall(into, @heap.object_at(slot)), edit @heap) catch :gone(_) {
+    if not is_gone { panic("a whole object couldn't be recalled") }
+    return
+  }
+
+  if is_gone { panic("a freed or broken object was recalled") }
+}
+
 fn World.step_collector(edit self, is_patient: Bool) {
   @collector.set_patience(if is_patient { none } else { 0 })
   phase = @roster.posted.phase
   has_laggard = @roster.tasks.any(task => task.status() != :ended and task.notice.phase != phase)
+  swept = @collector.last_unswept
   step = @collector.step(edit @roster, edit @heap)
+  if step is :freed(_) {
+    for slot in 1..=@heap.last_slot() {
+      if @slots_from([slot]).has(swept) { @broken.push_unique(slot) }
+    }
+
+    @broken.retain(slot => slot != swept)
+  }
+
   if has_laggard and step is not :waiting_for(_) | :helped(_) | :stood_in_for(_) | :checked(_) {
     panic("the collector went on before every task had answered")
   }
@@ -115,15 +143,22 @@ fn World.step_collector(edit self, is_patient: Bool) {
 
 // Panics if any of them has been freed.
 fn World.count_reachable(self) -> Int {
-  var found = List<Slot>(), pending = @roster.tasks.flat_map(task => task.variables)
+  found = @slots_from(@roster.tasks.flat_map(task => task.variables))
+  if found.any(slot => @heap.marks[slot] == :vacant) { panic("a reachable object was freed") }
+  found.size
+}
+
+// These slots and all that they lead to, including any that are vacant.
+fn World.slots_from(self, take pending: List<Slot>) -> List<Slot> {
+  var found = List<Slot>()
   while pending.pop() is some(slot) {
     if slot == empty or found.has(slot) { continue }
-    if @heap.marks[slot] == :vacant { panic("a reachable object was freed") }
     found.push(slot)
+    if @heap.marks[slot] == :vacant { continue }
     for field in 0..@heap.field_count { pending.push(@heap.load(slot, field)) }
   }
 
-  found.size
+  found
 }
 
 // From any state, the collector needs nothing but a few steps from each running task to finish a
@@ -163,7 +198,15 @@ fn World.key(self) -> i128 {
   for slot in 1..=@heap.last_slot() {
     if @heap.marks[slot] == :vacant { continue }
     key.add_mark(@heap.marks[slot])
-    for field in 0..@heap.field_count { key.add(@heap.load(slot, field)) }
+    key.add(Int(@broken.has(slot)), width: 1)
+    is_condemned = @roster.posted.phase == :quiet and @heap.marks[slot] != @heap.live_mark
+    for field in 0..@heap.field_count {
+      target = @heap.load(slot, field)
+      key.add(target)
+      if is_condemned {
+        key.add(Int(@heap.numbers[target] > @heap.count_before_sweep), width: 1)
+      }
+    }
   }
 
   for id in @roster.members { key.add_task(@roster.task(id)) }
