@@ -1,6 +1,6 @@
 // Checks and times a large heap, and a large number of tasks.
 
-import onthefly { Runtime, TaskId }
+import onthefly { Object, Runtime, TaskId }
 
 const object_count = 20_000_000
 const task_count = 1_000_000
@@ -37,6 +37,31 @@ fn long_list() {
   for variable in 0..2 { runtime.run(id, :clear(variable)) }
   timed("object that's freed", object_count, () => collect(edit runtime))
   if runtime.object_count() != 0 { panic("garbage was kept") }
+}
+
+// Recalls each object of a list that nothing holds. Then it drops the list again, and recalls all
+// of it at once as the sweep is about to begin, which is the most that one step can have to do.
+fn recalled_list() {
+  var runtime = Runtime(capacity: object_count, field_count: 2), names = List<Object>()
+  id = runtime.start(2)
+  for _ in 0..object_count {
+    prepend(edit runtime, id)
+    names.push(runtime.object_in(id, 0) else panic("nothing was allocated"))
+  }
+
+  for variable in 0..2 { runtime.run(id, :clear(variable)) }
+  timed("recall", object_count, () => {
+    for name in names { runtime.run(id, :recall(0, name)) }
+  })
+
+  runtime.run(id, :clear(0))
+  while runtime.step_collector() != :posted(:quiet) { runtime.catch_up(id) }
+  timed("object that a recall saves from the sweep", object_count, () => {
+    runtime.run(id, :recall(0, names[object_count - 1]))
+  })
+
+  collect(edit runtime)
+  if runtime.object_count() != object_count { panic("part of the recalled list was freed") }
 }
 
 fn many_tasks() {
@@ -77,6 +102,7 @@ fn many_stalled_tasks() {
 
 fn main() {
   long_list()
+  recalled_list()
   many_tasks()
   many_stalled_tasks()
 }
