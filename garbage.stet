@@ -3,8 +3,9 @@
 
 part of proved
 
-// Follows any schedule from rest, and returns whether a cycle ended. `garbage` is any group of
-// objects that no variable and no other object refers to, such as all the unreachable ones.
+// Follows any schedule from rest until a task recalls some of `garbage`, and returns whether a
+// cycle ended first. That's any group of objects that no variable and no other object refers to,
+// such as an unreachable one and all that lead to it.
 pub fn frees_garbage(edit runtime: Runtime, garbage: [Slot], schedule: [Move]) -> Bool {
   require not runtime.is_collecting()
   spec first = (old runtime).heap
@@ -14,10 +15,15 @@ pub fn frees_garbage(edit runtime: Runtime, garbage: [Slot], schedule: [Move]) -
     every slot in garbage { runtime.is_freed(first.object_at(slot)) }
   }
 
+  at_first = runtime.heap
   for move in schedule {
     invariant is_doomed(runtime, garbage, first.numbers)
 
-    if move != :collect {
+    if move is :begin(id, :recall(into, name)) {
+      is_recalled =
+        recall_with_garbage(edit runtime, id, into, name, garbage, proof_only(first.numbers))
+      if is_recalled and garbage.has(name.slot) and name == at_first.object_at(name.slot) { break }
+    } else if move != :collect {
       make_with_garbage(edit runtime, move, garbage, proof_only(first.numbers))
     } else if collect_with_garbage(edit runtime, garbage, proof_only(first.numbers)) {
       return true
@@ -27,13 +33,33 @@ pub fn frees_garbage(edit runtime: Runtime, garbage: [Slot], schedule: [Move]) -
   false
 }
 
+// Returns whether the recall was accepted.
+fn recall_with_garbage(
+  edit runtime: Runtime,
+  id: TaskId,
+  into: Int,
+  name: Object,
+  garbage: [Slot],
+  numbers: ProofOnly<List<Int>>,
+) -> Bool {
+  proved require is_doomed(runtime, garbage, numbers)
+  claim is_doomed(runtime, garbage, numbers)
+    or (result and garbage.has(name.slot) and numbers.get(name.slot) == name.number)
+
+  spec before = runtime.heap
+  proof heap.stays_out_of_group(before, name.slot, garbage)
+  runtime.begin(id, :recall(into, name)) catch _ { return false }
+  true
+}
+
 fn make_with_garbage(
   edit runtime: Runtime,
   move: Move,
   garbage: [Slot],
   numbers: ProofOnly<List<Int>>,
 ) {
-  proved require move != :collect, is_doomed(runtime, garbage, numbers)
+  proved require move is not :collect | :begin(_, :recall(_, _)),
+    is_doomed(runtime, garbage, numbers)
   claim is_doomed(runtime, garbage, numbers)
 
   spec before = runtime.heap
@@ -63,6 +89,12 @@ fn make_with_garbage(
   // No task refers to the garbage, so none can have stored it in another object.
   prove is_sweeping or every link: Link {
     garbage.has(link.slot) or not garbage.has(after.target(link))
+  }
+
+  prove if is_sweeping {
+    every link: Link {
+      after.is_marked(link.slot) or after.target(link) == before.target(link)
+    }
   }
 }
 
@@ -116,6 +148,7 @@ spec fn is_doomed(runtime: Runtime, garbage: [Slot], numbers: [Int]) -> Bool {
   heap = runtime.heap
   if runtime.posts_left() == 0 {
     return is_swept_above(runtime.collector.last_unswept, heap, garbage, numbers)
+      and heap.is_shut_off(garbage)
   }
 
   is_unreachable(runtime, garbage)
@@ -128,7 +161,7 @@ spec fn is_doomed(runtime: Runtime, garbage: [Slot], numbers: [Int]) -> Bool {
     }
 }
 
-// Each object has been freed, or is white and has yet to be swept.
+// Each object has been freed, or is white and has yet to be swept. Any that took its slot is black.
 spec fn is_swept_above(
   last_unswept: Slot,
   heap: ObjectHeap,
@@ -139,6 +172,12 @@ spec fn is_swept_above(
     numbers.get(slot) is some(first)
       and heap.numbers.get(slot) is some(now)
       and first <= now
-      and (first < now or not heap.has(slot) or (slot <= last_unswept and not heap.is_marked(slot)))
+      and if heap.has(slot) {
+        if first < now {
+          heap.is_marked(slot)
+        } else {
+          slot <= last_unswept and not heap.is_marked(slot)
+        }
+      }
   }
 }

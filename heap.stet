@@ -3,6 +3,8 @@
 // An object is white until it's marked, gray while it waits to have its fields traced, and then
 // black. The meaning of the two marks is swapped for each cycle, so no pass has to clear them.
 
+part reach
+
 // Where an object is stored. A slot is used again once its object has been freed.
 pub type Slot = u32
 
@@ -15,7 +17,7 @@ pub type Mark = vacant | even | odd
 
 // Names an object, without keeping it alive. Objects are numbered from 1 as they're allocated, and
 // a number is never used again.
-pub type Object { slot: Slot, pub readonly number: Int }
+pub type Object { internal readonly slot: Slot, pub readonly number: Int }
 
 pub Object is Equal
 
@@ -47,6 +49,7 @@ pub type ObjectHeap {
   claim @fields.size == @marks.size * @field_count
   claim @live_mark != :vacant and @marks[empty] == @live_mark
   claim @allocation_count >= 0 and every number in @numbers { number <= @allocation_count }
+  claim @numbers[empty] == 0 and 0 <= @count_before_sweep <= @allocation_count
 
   // Only marked objects are traced.
   claim every slot in @gray { @marks.get(slot) == @live_mark }
@@ -247,25 +250,99 @@ pub fn ObjectHeap.mark(edit self, slot: Slot) {
 // Keeps a named object through this cycle and returns its slot, or returns none if it's gone.
 // Nothing may refer to it, so the collector wouldn't find it unless it was marked here.
 pub fn ObjectHeap.recall(edit self, object: Object, will_trace: Bool) -> Slot? {
+  claim (result is none) == (old self).is_gone(object, will_trace)
+  claim if result is none {
+    identical(self, old self)
+  } else {
+    result == object.slot and @is_marked(object.slot)
+  }
+
+  claim every slot: Slot { @has(slot) == (old self).has(slot) }
+  claim @marks.count(mark => mark == :vacant) == (old @marks).count(mark => mark == :vacant)
+  claim every link: Link { @target(link) == (old self).target(link) }
+
+  // It marks only what the object leads to.
+  claim every slot: Slot {
+    if slot < @marks.size and @marks[slot] != (old @marks)[slot] {
+      @is_marked(slot) and (old self).leads_to(object.slot, slot)
+    }
+  }
+
+  // What it marks is either left to be traced, or is whole and refers only to marked objects.
+  claim every link: Link {
+    if will_trace {
+      @is_traced(link) == (old self).is_traced(link)
+    } else if @is_marked(link.slot) and not (old self).is_marked(link.slot) {
+      @is_marked(@target(link)) and not (old self).is_broken(link)
+    }
+  }
+
   if @is_freed(object) { return none }
   if will_trace {
+    proof leads_to_itself(self, object.slot)
     @mark(object.slot)
   } else if @marks[object.slot] != @live_mark {
     // The sweep would free all that it leads to, so those turn black together. Doing so in one
     // step holds up no other task's work, since none can reach a white object any more.
-    for slot in try @white_objects_from(object.slot) { @marks[slot] = @live_mark }
+    @blacken(try @white_objects_from(object.slot))
+  } else {
+    proof stays_in_group(self, object.slot, [])
   }
 
   object.slot
 }
 
+fn ObjectHeap.blacken(edit self, slots: [Slot]) {
+  proved require every slot in slots { @has(slot) }
+  claim @marks.size == old @marks.size
+  claim every slot: Slot {
+    if slot < @marks.size {
+      @marks[slot] == if slots.has(slot) { @live_mark } else { (old @marks)[slot] }
+    }
+  }
+
+  claim @marks.count(mark => mark == :vacant) == (old @marks).count(mark => mark == :vacant)
+  claim @marks.count_of(@live_mark) >= (old @marks).count_of(@live_mark)
+  claim every link: Link { @target(link) == (old self).target(link) }
+
+  for at, slot in slots {
+    invariant @marks.size == old @marks.size
+    invariant every each: Slot {
+      if each < @marks.size {
+        @marks[each] == if slots[..at].has(each) { @live_mark } else { (old @marks)[each] }
+      }
+    }
+
+    invariant @marks.count(mark => mark == :vacant) == (old @marks).count(mark => mark == :vacant)
+    invariant @marks.count_of(@live_mark) >= (old @marks).count_of(@live_mark)
+
+    @marks[slot] = @live_mark
+  }
+}
+
 // A white object and all the others that it leads to, or none if the sweep has freed any of them.
-fn ObjectHeap.white_objects_from(self, root: Slot) -> Set<Slot>? {
+fn ObjectHeap.white_objects_from(self, root: Slot) -> List<Slot>? {
+  proved require @has(root), not @is_marked(root)
+  claim (result is none) == @leads_to_freed(root)
+  claim if result is some(slots) {
+    slots.has(root)
+      and (every slot in slots { @has(slot) and @leads_to(root, slot) })
+      and every link: Link {
+        if slots.has(link.slot) { @is_whole_within(slots, link) }
+      }
+  }
+
+  proof leads_to_itself(self, root)
   var found = Set.of([root]), done = 0
   while done < found.size {
+    invariant @has_searched(root, found, done, 0)
+
     slot = found.key_at(done)
     for field in 0..@field_count {
+      invariant found.position(slot) == done and @has_searched(root, found, done, field)
+
       target = @load(slot, field)
+      proof leads_on(self, root, Link { slot, field })
       if @is_vacant_or_new(target) { return none }
       if @marks[target] != @live_mark { found.add(target) }
     }
@@ -273,7 +350,8 @@ fn ObjectHeap.white_objects_from(self, root: Slot) -> Set<Slot>? {
     done += 1
   }
 
-  found
+  proof stays_in_group(self, root, found.keys())
+  found.into_list()
 }
 
 // If a white object refers to such a slot, what was there has been freed.

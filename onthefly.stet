@@ -153,18 +153,20 @@ pub fn Runtime.end(edit self, id: TaskId) {
 // a handshake to answer, and `step` takes those steps. An operation that's refused changes no
 // variable or object, but the task still notices a handshake.
 pub fn Runtime.begin(edit self, id: TaskId, operation: Operation) fails Refusal {
-  require id.number < @roster.tasks.size
+  require id.number < @roster.tasks.size, operation.fits(@heap)
 
   spec before = (old self).roster.tasks[id.number]
 
   claim never panics except [ObjectHeap.next_number, count.one_more]
 
-  // Neither the phase nor another task's answer decides whether an operation is accepted.
-  claim succeeds == (before.activity is :ready and before.can_do(operation, old @heap))
+  // No task's answer decides whether an operation is accepted. The phase only says whether the
+  // sweep can have freed what a recalled object leads to.
+  claim succeeds
+    == (before.activity is :ready and before.can_do(operation, old @roster.posted, old @heap))
   claim if succeeds { @roster.tasks[id.number].has_begun(operation, before, @heap) }
   claim @object_count() == (old self).object_count() + Int(succeeds and operation is :allocate(_))
   claim if fails refusal {
-    before.is_rightly_refused(operation, refusal, old @heap)
+    before.is_rightly_refused(operation, refusal, old @roster.posted, old @heap)
       and @roster.tasks[id.number].variables == before.variables
       and identical(@heap, old @heap)
   }
@@ -213,13 +215,13 @@ pub fn Runtime.catch_up(edit self, id: TaskId) {
 // Has a task do a whole operation with nothing in between, and leaves it ready for another. It
 // first finishes whatever it was in the middle of.
 pub fn Runtime.run(edit self, id: TaskId, operation: Operation) fails Refusal {
-  require id.number < @roster.tasks.size
+  require id.number < @roster.tasks.size, operation.fits(@heap)
 
   spec before = (old self).roster.tasks[id.number]
   spec is_awake = before.activity is not :asleep | :ended
 
   claim never panics except [ObjectHeap.next_number, count.one_more]
-  claim succeeds == (is_awake and before.can_do(operation, old @heap))
+  claim succeeds == (is_awake and before.can_do(operation, old @roster.posted, old @heap))
   claim if succeeds { @roster.tasks[id.number].has_begun(operation, before, @heap) }
   claim if is_awake { @is_caught_up(id) }
 
@@ -380,6 +382,8 @@ spec fn Runtime.has_only_stepped(self, id: TaskId, before: Runtime) -> Bool {
     and (now.variables, now.variable_count) == (was.variables, was.variable_count)
     and (@collector, @roster.posted) == (before.collector, before.roster.posted)
     and @heap.numbers == before.heap.numbers
+    and (every slot: Slot { @heap.has(slot) == before.heap.has(slot) })
+    and (@roster.posted.phase != :quiet or @heap.has_same_white_objects(before.heap))
     and every link: Link {
       now.target_after_write(@heap, link) == was.target_after_write(before.heap, link)
     }

@@ -2,7 +2,7 @@
 
 part contents, garbage, patience, reporting
 
-import ./heap { Link, ObjectHeap, Slot, empty }
+import ./heap { Link, Object, ObjectHeap, Slot, empty }
 import ./onthefly { Operation, Patience, Runtime, TaskId }
 import ./phase { Notice }
 import ./progress { answer_steps_left, write_steps_left }

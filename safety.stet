@@ -6,6 +6,9 @@
 //   So once nothing is gray, every promised object is marked.
 // - A task that has marked its variables holds only promised objects, and no other kind is stored.
 // So when the sweep begins, tasks and marked objects refer only to marked objects.
+//
+// A recall marks its object, and so promises it. Once tracing has ended, it has to mark all that
+// the object leads to.
 
 import ./collector { Collector }
 import ./heap { Link, Mark, ObjectHeap, Slot, empty }
@@ -55,7 +58,11 @@ spec fn is_link_safe(heap: ObjectHeap, posted: Notice, link: Link) -> Bool {
   original = heap.original(link)
   if link.slot == empty { return target == empty and original == empty }
   match posted.phase {
-    :quiet => if heap.is_marked(link.slot) { heap.is_marked(target) }
+    :quiet => if heap.is_marked(link.slot) {
+      heap.is_marked(target)
+    } else {
+      target < heap.marks.size
+    }
     :recording | :settling => heap.has(target) and not heap.is_traced(link)
     :marking | :tracing => heap.has(target)
       and if target != original or heap.is_traced(link) {

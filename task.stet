@@ -20,6 +20,11 @@ pub type Operation =
   | recall(into: Int, name: Object)
   | store(object: Int, field: Int, from: Int)
 
+// A name that fails this is from another runtime.
+internal fn Operation.fits(self, heap: ObjectHeap) -> Bool {
+  if self is :recall(_, name) { name.slot <= heap.last_slot() } else { true }
+}
+
 pub type Status = ready | writing | answering | asleep | ended
 
 pub type Refusal =
@@ -103,13 +108,14 @@ pub fn Task.owes_answer(self, posted: Notice) -> Bool {
   @activity is not :ended and @notice.phase != posted.phase
 }
 
-// Whether an operation names only what exists, and there's room for what it allocates.
-pub spec fn Task.can_do(self, operation: Operation, heap: ObjectHeap) -> Bool {
+// Whether an operation names only what exists, there's room for what it allocates, and what it
+// recalls isn't gone.
+pub spec fn Task.can_do(self, operation: Operation, posted: Notice, heap: ObjectHeap) -> Bool {
   match operation {
     :allocate(into) => @has_variable(into) and heap.object_count() < heap.capacity
     :assign(into, from) => @has_variable(into) and @has_variable(from)
     :clear(variable) => @has_variable(variable)
-    :recall(into, name) => @has_variable(into) and not heap.is_freed(name)
+    :recall(into, name) => @has_variable(into) and not heap.is_gone(name, posted.phase != :quiet)
     :load(variable, object, field) | :store(object, field, variable) => @has_variable(variable)
       and @has_variable(object)
       and @variables.get(object) != empty
@@ -122,6 +128,7 @@ pub spec fn Task.is_rightly_refused(
   self,
   operation: Operation,
   refusal: Refusal,
+  posted: Notice,
   heap: ObjectHeap,
 ) -> Bool {
   if @activity is not :ready { return refusal == :not_ready(@status()) }
@@ -135,7 +142,10 @@ pub spec fn Task.is_rightly_refused(
       and variable == object
       and @variables.get(object) == empty
     :heap_full => operation is :allocate(_) and heap.object_count() == heap.capacity
-    :gone(object) => operation is :recall(into, name) and object == name and @has_variable(into)
+    :gone(object) => operation is :recall(into, name)
+      and object == name
+      and @has_variable(into)
+      and heap.is_gone(name, posted.phase != :quiet)
   }
 }
 
@@ -158,7 +168,10 @@ pub spec fn Task.has_begun(self, operation: Operation, before: Task, heap: Objec
     :clear(variable) => @held(variable) == empty
     :load(into, object, field) => Size.of(field) is some(at)
       and @held(into) == heap.target(Link { slot: before.held(object), field: at })
-    :recall(into, name) => heap.object_at(@held(into)) == name and not heap.is_freed(name)
+    :recall(into, name) => @activity is :ready | :answering
+      and @held(into) == name.slot
+      and heap.has(name.slot)
+      and heap.numbers[name.slot] == name.number
     :store(object, field, from) => if @activity is :marking_overwritten(write, _) {
       write.object == @held(object) and write.field == field and write.target == @held(from)
     } else {
@@ -232,10 +245,31 @@ pub spec fn Task.has_stayed_within_reach(
     }
 }
 
+// A recall comes by the named object alone, marks only what that leads to, and changes no object.
+spec fn Task.has_only_recalled(
+  self,
+  name: Object,
+  was: Task,
+  before: ObjectHeap,
+  after: ObjectHeap,
+) -> Bool {
+  (after.numbers, after.fields) == (before.numbers, before.fields)
+    and (every link: Link { after.target(link) == before.target(link) })
+    and every slot: Slot {
+      (slot == name.slot or was.refers_to(slot) or not @refers_to(slot))
+        and (after.marks.get(slot) == before.marks.get(slot) or before.leads_to(name.slot, slot))
+    }
+}
+
 // Takes an operation's first step. Only a recorded write has more.
 pub fn Task.begin(edit self, operation: Operation, posted: Notice, edit heap: ObjectHeap) {
   claim safety.is_kept(old self, self, posted, old heap, heap)
-  claim @has_stayed_within_reach(old self, old heap, heap)
+  claim if succeeds and operation is :recall(_, name) {
+    @has_only_recalled(name, old self, old heap, heap)
+  } else {
+    @has_stayed_within_reach(old self, old heap, heap)
+  }
+
   claim if old @activity is :ready { progress.has_had_turn(old self, self, posted) }
 
   if @activity is not :ready { fail Refusal.not_ready(@status()) }
