@@ -61,6 +61,38 @@ spec fn is_about_to_store(task: Task, link: Link) -> Bool {
   task.activity is :storing(write) and link == write.link()
 }
 
+// A field is broken from just the move that frees its object, whatever then takes that slot. So a
+// recall isn't refused for an object that's whole, and never passes off a newer object as an old
+// one.
+pub fn tells_broken_fields(edit runtime: Runtime, move: Move, link: Link) {
+  spec before = (old runtime).heap
+
+  claim if runtime.heap.has(link.slot) {
+    has_broken(runtime, link)
+      == (has_broken(old runtime, link) or runtime.is_freed(before.object_at(before.target(link))))
+  }
+
+  make(edit runtime, move)
+  spec after = runtime.heap
+  spec target = before.target(link)
+  prove target < before.marks.size and before.numbers[target] <= before.allocation_count
+  prove if (old runtime).posted_phase() == :quiet {
+    after.count_before_sweep == before.count_before_sweep
+  } else if runtime.posted_phase() == :quiet {
+    after.count_before_sweep == before.allocation_count
+  }
+
+  prove if runtime.posted_phase() == :quiet
+      and after.has(link.slot)
+      and not after.is_marked(link.slot) {
+    before.has(link.slot) and not before.is_marked(link.slot) and after.target(link) == target
+  }
+}
+
+spec fn has_broken(runtime: Runtime, link: Link) -> Bool {
+  runtime.posted_phase() == :quiet and runtime.heap.is_broken(link)
+}
+
 // Begins a write, and follows any schedule until it's over. Returns whether it is. Unless the task
 // has ended, the field then holds what was asked, whatever the others stored there meanwhile.
 pub fn stores_what_was_asked(
