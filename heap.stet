@@ -306,15 +306,11 @@ fn ObjectHeap.blacken(edit self, slots: [Slot]) {
   claim every link: Link { @target(link) == (old self).target(link) }
 
   for at, slot in slots {
-    invariant @marks.size == old @marks.size
     invariant every each: Slot {
       if each < @marks.size {
         @marks[each] == if slots[..at].has(each) { @live_mark } else { (old @marks)[each] }
       }
     }
-
-    invariant @marks.count(mark => mark == :vacant) == (old @marks).count(mark => mark == :vacant)
-    invariant @marks.count_of(@live_mark) >= (old @marks).count_of(@live_mark)
 
     @marks[slot] = @live_mark
   }

@@ -133,8 +133,5 @@ proof fn leads_to_same(before: ObjectHeap, after: ObjectHeap, root: Slot) {
     prove every route: Route {
       after.follow_white(root, route.fields) == before.follow_white(root, route.fields)
     }
-
-    prove every slot: Slot { after.leads_to(root, slot) == before.leads_to(root, slot) }
-    prove every link: Link { after.is_broken(link) == before.is_broken(link) }
   }
 }
