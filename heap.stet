@@ -319,6 +319,7 @@ fn ObjectHeap.blacken(edit self, slots: [Slot]) {
 // A white object and all the others that it leads to, or none if the sweep has freed any of them.
 fn ObjectHeap.white_objects_from(self, root: Slot) -> List<Slot>? {
   proved require @has(root), not @is_marked(root)
+  claim terminates
   claim (result is none) == @leads_to_freed(root)
   claim if result is some(slots) {
     slots.has(root)
@@ -332,7 +333,9 @@ fn ObjectHeap.white_objects_from(self, root: Slot) -> List<Slot>? {
   var found = Set.of([root]), done = 0
   while done < found.size {
     invariant @has_searched(root, found, done, 0)
+    decreases @marks.size - done
 
+    proof pigeonhole_in_range(found.keys(), each => Int(each), 0, @marks.size)
     slot = found.key_at(done)
     for field in 0..@field_count {
       invariant found.position(slot) == done and @has_searched(root, found, done, field)
