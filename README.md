@@ -59,10 +59,67 @@ demo/main.stet interleaves single steps, and prints a cycle as a timeline. Build
 | See who held it up | `current_report`, `last_report` |
 | Look | `longest_interruption`, `phase_of`, `posted_phase`, `is_collecting`, `object_in`, `is_freed`, `object_count` |
 
-An operation is `:allocate`, `:assign`, `:clear`, `:load` or `:store`, on the task's own numbered
-variables. One that can't be done fails with a `Refusal`, such as `:heap_full`. After each, the task
-looks for a handshake. A task with nothing to do has to `sleep`, or be given `step`s, or else it's a
-slow task like any other.
+An operation is `:allocate`, `:assign`, `:clear`, `:load`, `:recall` or `:store`, on the task's own
+numbered variables. One that can't be done fails with a `Refusal`, such as `:heap_full`. After each,
+the task looks for a handshake. A task with nothing to do has to `sleep`, or be given `step`s, or
+else it's a slow task like any other.
+
+## Recalling an object
+`object_in` gives an object's name, which keeps nothing alive. `:recall(into, name)` puts that
+object back in a variable of any ready task, in one step and with its fields as they were left. If
+it has been freed, the recall is refused as `:gone(name)`. So a cache can hold names:
+
+```stet
+import local/onthefly { Object, Runtime, TaskId }
+
+// Remembers an object for each key, and keeps none of them alive.
+type Cache { names: Map<Text, Object> = Map() }
+
+// Puts a key's object in the task's variable 0, and makes one if there's none or it's gone.
+fn Cache.fetch(edit self, edit runtime: Runtime, task: TaskId, key: Str) -> Object {
+  if @names.get(key) is some(name) and try_recall(edit runtime, task, name) { return name }
+  runtime.run(task, :allocate(into: 0))
+  name = runtime.object_in(task, 0) else panic("it was just allocated")
+  @names[key] = name
+  name
+}
+
+fn try_recall(edit runtime: Runtime, task: TaskId, name: Object) -> Bool {
+  runtime.run(task, :recall(into: 0, name: name)) catch :gone(_) { return false }
+  true
+}
+
+fn main() {
+  var runtime = Runtime(capacity: 10, field_count: 1), cache = Cache {}
+  task = runtime.start(variable_count: 1)
+  for key in ["ant", "bee", "ant"] {
+    Console.print("{key}: {cache.fetch(edit runtime, task, key)}")
+  }
+
+  // The task holds only the ant, so a cycle frees the bee.
+  while runtime.run_collector() is some(awaited) { runtime.catch_up(awaited) }
+
+  for key in ["bee", "ant"] {
+    Console.print("{key}: {cache.fetch(edit runtime, task, key)}")
+  }
+}
+```
+```text
+ant: object 1
+bee: object 2
+ant: object 1
+bee: object 3
+ant: object 1
+```
+
+**Handle `:gone` even if `is_freed` has just said false.** The sweep frees one object in each step,
+so it can have freed an object and not yet one that leads to it. That one is gone too, since it can
+no longer be given back whole.
+
+A recall marks its object, which then lasts through any cycle that's under way. Once `quiet` is
+posted, nothing more is traced. So a recall of an object that's waiting to be swept looks at all the
+garbage that it leads to, and marks all of it or none. That's still one step, but it takes time in
+proportion to that garbage, and a refusal can take as long each time that it's repeated.
 
 ## A cycle
 The collector posts each phase, and waits until every task has answered. It answers for those that
@@ -78,8 +135,8 @@ phase. Each task writes by the last phase that it answered.
 | `quiet` | takes one step | nothing | sweeps, one slot in each step |
 
 A recorded write reads, marks and stores in separate steps, and others can run between them. Marking
-one object, allocating one and starting a task are each one indivisible step. Every step is seen by
-all at once, so weak memory ordering isn't simulated.
+one object, allocating one, recalling one and starting a task are each one indivisible step. Every
+step is seen by all at once, so weak memory ordering isn't simulated.
 
 ## What a slow task costs
 The others keep running only while the heap has room. A cycle waits for each task five times, and
@@ -169,13 +226,14 @@ So 2,000 is too high and 10 is too low, and 100 leaves room on both sides.
 
 ## What's proved
 These hold for any number of objects, fields, tasks and variables, and on any schedule. The names
-are laws in proved.stet and its parts, or the methods that have the claims. They cover standing in,
-and any change of patience.
+are laws in proved.stet and its parts, or the methods that have the claims. They cover recalls,
+standing in and any change of patience.
 
 **What's freed**
 - No object that a task can reach is freed, or loses its slot to another
   (`keeps_what_is_reachable`; safety.stet says why).
-- What's unreachable when a cycle begins has been freed when it ends (`frees_garbage`).
+- What's unreachable when a cycle begins has been freed when it ends, unless a task has recalled it,
+  or an object that leads to it (`frees_garbage`). A recall that's refused saves nothing.
 - The collector frees just the objects that it reports, and changes no variable (`Collector.step`).
   It changes no field of an object that it keeps, except to store the write of a task that it's
   standing in for (`step_collector`).
@@ -188,6 +246,9 @@ and any change of patience.
   steps, unless its task is ended first (`stores_what_was_asked`).
 - Any other operation that's accepted has its effect at once. One that's refused changes no variable
   and no object (`begin`).
+- A recall that's accepted gives the object that was named, allocates nothing and doesn't leave the
+  task writing (`begin`). No object that it leads to has been freed, or replaced by a newer one
+  (`keeps_what_is_reachable`, `tells_broken_fields`).
 
 **Handshakes**
 - While any task that hasn't ended has yet to acknowledge the posted phase, the collector doesn't
@@ -236,15 +297,16 @@ and any change of patience.
   other than by standing in (`leaves_others_alone`). A task sleeps, wakes and ends only by the call
   that asks for that (`sleeps_and_ends_only_when_asked`).
 - A ready task's operation is refused only if it names a variable or a field that doesn't exist,
-  goes through an empty variable, or allocates when the heap has `capacity` objects, garbage
-  included (`begin`). Nor can a handshake get a ready task's `spawn` or `sleep` refused, or a
+  goes through an empty variable, allocates when the heap has `capacity` objects, garbage included,
+  or recalls an object that has been freed or leads to one that has (`begin`,
+  `tells_broken_fields`). Nor can a handshake get a ready task's `spawn` or `sleep` refused, or a
   sleeping task's `wake`. The reason that each of those gives for a refusal is true.
 - A task finishes a write within three more steps of its own, and an answer within one step for each
   of its variables and one more (`count_delay`).
 - The interruption that's reported is exactly the most steps of its own that the task has spent on
   one answer (`count_interruption`), so it never exceeds that limit.
 - A `step` marks at most one object. Nothing proves or tests that it does no other work that grows
-  with the heap, though it has no loop.
+  with the heap, though it has no loop. A recall, which is a `begin`, can mark more.
 
 **Taking many steps**
 - `catch_up` and `run` leave a task that's awake ready, and owing no answer. `run`'s operation is
@@ -252,8 +314,8 @@ and any change of patience.
 - `run_collector` returns a task that's awake and has yet to answer, or else leaves no cycle under
   way.
 
-No call that manages tasks or takes steps panics, and nor does `object_in`, given one of the
-runtime's own tasks and enough memory. The exceptions are a `spawn` of no variables, and a count
+No call that manages tasks or takes steps panics, and nor does `object_in`, given the runtime's
+own tasks and names, and enough memory. The exceptions are a `spawn` of no variables, and a count
 that reaches 2^63, such as of allocations or waits. The laws about schedules cover the calls in
 proved.stet's `Move`, so a new call has to be added there.
 
@@ -263,6 +325,7 @@ proved.stet's `Move`, so a new call has to be added there.
   `run_collector` begins a cycle if none is under way. Only hand-written schedules test that.
 - A new runtime has no patience and no reports, and a refusal in `run` is counted once.
 - The order in which the collector looks at tasks.
+- An object that's gone stays gone.
 - What's kept for reports doesn't grow as cycles go by. It's at most five entries for each task in
   each of the two cycles. Measured by hand, 10 million cycles took the same memory as 1,000.
 - The numbers in "What a slow task costs" and "Choosing one".
@@ -273,11 +336,12 @@ Tests also check the proved rules, apart from the proofs:
 - Tasks that never let up, or that stall for good, run against the limits on each phase
   (tests/churn.tests).
 - Every state of some small runtimes is visited, with up to three tasks or three objects: about
-  7 million by test/every_schedule.stet, and 79 million by slow/every_schedule.stet. The collector
+  8 million by test/every_schedule.stet, and 108 million by slow/every_schedule.stet. The collector
   both waits and stands in wherever it can. In each state, no reachable object has been freed, and
   cycles finish if only the collector and the awaited task go on from there, or the collector alone
   with a patience of 0.
 
 test/large.stet runs 20 million objects and a million tasks. On one machine an operation took 7 ns,
 and a cycle took 5 ns for each object that it kept, 4 ns for each that it freed, and 60 ns for each
-task, or 70 if it stood in for them all. Reading a report took 200 ns for each task in it.
+task, or 70 if it stood in for them all. Reading a report took 200 ns for each task in it. A recall
+took 7 ns, and during the sweep 100 ns for each object that it saved, or 2 s for all 20 million.

@@ -1,4 +1,4 @@
-// Explores the worlds that take minutes, and about 3 GB of memory. Run it after any change to the
+// Explores the worlds that take minutes, and about 6 GB of memory. Run it after any change to the
 // phases, the barriers or the handshake.
 
 import ../tests/explorer { Bounds, explore }
