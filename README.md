@@ -225,17 +225,22 @@ from the last finished report, in which the fifth task always comes first.
 So 2,000 is too high and 10 is too low, and 100 leaves room on both sides.
 
 ## What's proved
-These hold for any number of objects, fields, tasks and variables, and on any schedule. The names
-are laws in proved.stet and its parts, or the methods that have the claims. They cover recalls,
-standing in and any change of patience.
+These hold for any number of objects, fields, tasks and variables, and on any schedule of single
+steps, including recalls, standing in and any change of patience. The names in parentheses are laws
+in proved.stet and its parts, or the methods that have the claims. The laws cover the calls that are
+listed in proved.stet's `Move`, so a new call has to be added there.
+
+Every limit here counts steps, and not time. A recall during the sweep is one step however much
+garbage it searches. Nobody else runs meanwhile, and no reported interruption includes it.
 
 **What's freed**
 - No object that a task can reach is freed, or loses its slot to another
   (`keeps_what_is_reachable`; safety.stet says why).
 - What's unreachable when a cycle begins has been freed when it ends, unless a task has recalled it,
   or an object that leads to it (`frees_garbage`). A recall that's refused saves nothing.
-- The collector frees just the objects that it reports, and changes no variable (`Collector.step`).
-  It changes no field of an object that it keeps, except to store the write of a task that it's
+- The collector reports each object that it frees, never reports a kept one as freed, and changes no
+  variable (`Collector.step`). That it reports an object just once is only tested.
+- It changes no field of an object that it keeps, except to store the write of a task that it's
   standing in for (`step_collector`).
 
 **What a task holds**
@@ -243,7 +248,8 @@ standing in and any change of patience.
   `object_in` names that object. A new task's variables are empty, but for a spawn's argument.
 - A field keeps its object until a task's write stores to it or it's freed, and a new object's
   fields are empty (`keeps_fields`). A write ends by storing what was asked, whoever takes its
-  steps, unless its task is ended first (`stores_what_was_asked`).
+  steps, unless its task is ended first (`stores_what_was_asked`). That it stores just once is only
+  tested.
 - Any other operation that's accepted has its effect at once. One that's refused changes no variable
   and no object (`begin`).
 - A recall that's accepted gives the object that was named, allocates nothing and doesn't leave the
@@ -282,13 +288,14 @@ standing in and any change of patience.
   "tasks" is variables + 6 for each task that has been started by the time the cycle finishes.
 - Standing in does what the table in "Patience" says. It changes no variable, no reported
   interruption and no other task, and marks at most one object. Each step brings a write nearer its
-  end, and the write is stored once (`stands_in_harmlessly`, `step_collector`, `keeps_fields`).
+  end, and the collector stores only in a write's last step (`stands_in_harmlessly`,
+  `step_collector`, `keeps_fields`).
 
 **Reports**
 - There's a report of the cycle under way just when there's such a cycle. Its number is one more
-  than the last's. Its counts are exactly what `step_collector` and `begin` returned during the
-  cycle, and it becomes the last report as the cycle finishes (`count_for_report`,
-  `keeps_last_report`).
+  than the last's. It counts exactly the frees, waits and stand-ins that `step_collector` returned
+  during the cycle, and the times that `begin` failed with `:heap_full`. It becomes the last report
+  as the cycle finishes (`count_for_report`, `keeps_last_report`).
 - It lists each task that was waited or stood in for, once, and no other. The largest sum comes
   first, and ties go to the task that started first (`current_report`, `last_report`).
 
@@ -299,27 +306,29 @@ standing in and any change of patience.
 - A ready task's operation is refused only if it names a variable or a field that doesn't exist,
   goes through an empty variable, allocates when the heap has `capacity` objects, garbage included,
   or recalls an object that has been freed or leads to one that has (`begin`,
-  `tells_broken_fields`). Nor can a handshake get a ready task's `spawn` or `sleep` refused, or a
-  sleeping task's `wake`. The reason that each of those gives for a refusal is true.
+  `tells_broken_fields`).
+- A handshake never stops a ready task from spawning or sleeping, or a sleeping one from waking.
+- When `begin`, `spawn`, `sleep` or `wake` refuses, the reason that it gives is true.
 - A task finishes a write within three more steps of its own, and an answer within one step for each
   of its variables and one more (`count_delay`).
 - The interruption that's reported is exactly the most steps of its own that the task has spent on
-  one answer (`count_interruption`), so it never exceeds that limit.
-- A `step` marks at most one object. Nothing proves or tests that it does no other work that grows
-  with the heap, though it has no loop. A recall, which is a `begin`, can mark more.
+  one answer (`count_interruption`), so it's never more than its variables + 1.
+- A call of `step` marks at most one object. It has no loop, but no limit on its time is proved or
+  tested. A call of `begin` can mark many, if it's a recall.
 
 **Taking many steps**
-- `catch_up` and `run` leave a task that's awake ready, and owing no answer. `run`'s operation is
-  refused only if the task isn't awake or `begin`'s reasons apply, and otherwise has its effect.
+- After `catch_up` or `run`, a task that's awake is ready and owes no answer.
+- `run` refuses an operation only if the task is asleep or has ended, or if a ready task would be
+  refused too. Otherwise the operation has its effect. Which reason it gives is only tested.
 - `run_collector` returns a task that's awake and has yet to answer, or else leaves no cycle under
   way.
 
 No call that manages tasks or takes steps panics, and nor does `object_in`, given the runtime's
 own tasks and names, and enough memory. The exceptions are a `spawn` of no variables, and a count
-that reaches 2^63, such as of allocations or waits. The laws about schedules cover the calls in
-proved.stet's `Move`, so a new call has to be added there.
+that reaches 2^63, such as of allocations or waits.
 
 ## What's only tested
+Besides the parts that are named above:
 - Which objects a write marks in each phase. It's proved to mark enough.
 - `run` and `run_collector` do no more than the single steps that they stand for, and
   `run_collector` begins a cycle if none is under way. Only hand-written schedules test that.
