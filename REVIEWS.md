@@ -47,3 +47,46 @@ each one, so these rules are only tested.
 - A recorded write stores twice while `recording` is posted: as it begins, and in its last step.
 - The sweep reports a vacant slot's old object as freed again, which inflates a report's `freed`.
 - `run` gives `:heap_full` as the reason for a recall that's refused as gone.
+
+## 2027-01-09, again, at 45c9d4d
+No new bug. The code hasn't changed, so the one above still stands. This review looked at long runs,
+memory, and use from another project.
+
+### For the owner to decide
+README.md or NOTES.md names each of these gaps, but not how much it can cost. The worst is first.
+1. **Short-lived tasks can make each cycle far longer than the last, even with no waiting.** Use a
+   capacity of 1,000, one field, a patience of 0 and one collector step on each tick. A worker with
+   one variable allocates on every 100th tick, and catches up on the others. On each tick, also start
+   two tasks and end them at once. The cycles took 181, 6,226 and 201,564 steps, and the fourth
+   hadn't finished after 4.7 million. Only one object was ever reachable, but 97% of allocations were
+   refused, and `current_report` listed no task, though README.md says that it tells why.
+   - With one such task on each tick, 36% were refused over 5 million ticks. With nine in ten ticks,
+     none were. Nor were any with two on each tick, if the collector took three steps.
+   - Every cycle does end, as SPEC.md asks, and README.md says that "a task that starts adds to later
+     handshakes". Should tasks that have already ended be able to starve the others?
+2. **A busy cache can keep the heap full.** Use README.md's cache, a capacity of 1,000, eight fields,
+   a patience of 0 and one task with one variable. Fetch one of 1,200 keys at random on each tick.
+   From tick 3,000, give the collector two steps on each. Only one object is ever reachable, but
+   158,404 of the next 997,000 fetches were refused for a full heap, at a steady rate. Allocating
+   afresh each time, with no cache, had 10 refused. With four collector steps, the cache had 233.
+   The ticket lets a recalled object outlast its cycle, but it wants a cache that keeps nothing alive.
+3. **A report can say that nothing was refused when much was.** Refusals between cycles are in no
+   report, and that's all of them for a caller who runs a whole cycle whenever the heap is full. One
+   had 999 refusals, and every report said 0. README.md's "Choosing one" goes by that count.
+4. **Ended tasks are never forgotten.** It's 80 bytes each, as NOTES.md says, so 100 million tasks
+   that ran one at a time took 8 GB, with a heap of 100 objects.
+
+### What was tried
+- Adding the package to a new project, and building and releasing a program there. The compiler
+  refuses to forge or alter a task's id or an object's name, or to read the heap.
+- `stet release` of the package, and slow/every_schedule.stet, which the gate doesn't run. Both pass.
+- "Choosing one" with the slow task started first, and with two slow tasks. A patience of 100 still
+  cures both. But a task that never steps can be listed second, or with no patience not at all, if
+  a newer one is slow too.
+- The time of every single step, with 20 million objects and variables. No `step` or collector step
+  took 1 ms, and no allocation took 4 ms.
+- Recalls that save a list whose objects are from 1 to 4,096 slots apart: under 100 ns an object.
+- The steps of a write in each phase, with the next one posted or not, and going back to a saved copy
+  of a runtime.
+- Reading `current_report` after every step, which made a cycle of 10,000 stalled tasks take 24 s.
+  That's about the cost that README.md gives.
