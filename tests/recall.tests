@@ -21,6 +21,21 @@ fn full_of_garbage() -> (Runtime, TaskId, Object) {
   (runtime, id, x)
 }
 
+// A task with two empty variables, and a list that nothing holds and that fills the heap. Each
+// object refers to the next newer one, and the sweep comes to the newest first.
+fn dropped_list(length: u32) -> (Runtime, TaskId, List<Object>) {
+  var runtime = Runtime(capacity: length, field_count: 1), names = List<Object>()
+  id = runtime.start(2)
+  for _ in 0..length {
+    names.push(allocate(edit runtime, id, 1))
+    if names.size > 1 { runtime.run(id, :store(object: 0, field: 0, from: 1)) }
+    runtime.run(id, :assign(into: 0, from: 1))
+  }
+
+  for variable in 0..2 { runtime.run(id, :clear(variable)) }
+  (runtime, id, names)
+}
+
 fn sweep_until_freed(edit runtime: Runtime, object: Object) {
   advance_to(edit runtime, :quiet)
   while not runtime.is_freed(object) {
@@ -181,4 +196,36 @@ test "a ring can be recalled until the sweep frees part of it, and then none of 
 
   collect(edit runtime)
   expect runtime.object_count() == if is_whole { ring.size } else { 0 }
+}
+
+test "a report gives the most objects that one recall saved from the sweep" {
+  var (runtime, id, names) = dropped_list(1000)
+  advance_to(edit runtime, :quiet)
+  expect runtime.current_report()?.longest_search == 0
+  for (at, longest) in [(700, 300), (0, 700), (0, 700)] {
+    runtime.run(id, :recall(0, names[at]))
+    expect runtime.current_report()?.longest_search == longest
+  }
+
+  collect(edit runtime)
+  expect runtime.last_report()?.freed == 0 and runtime.last_report()?.longest_search == 700
+  expect runtime.longest_interruption(id) == 3
+  collect(edit runtime)
+  expect runtime.last_report()?.longest_search == 0
+}
+
+test "a refused recall's search is reported too, and only in its own cycle" {
+  var (runtime, id, names) = dropped_list(1000)
+  (oldest, newest) = (names[0], names[999])
+  sweep_until_freed(edit runtime, newest)
+  expect runtime.run(id, :recall(0, newest)) fails :gone(newest)
+  expect runtime.current_report()?.longest_search == 0
+  expect runtime.run(id, :recall(0, oldest)) fails :gone(oldest)
+  collect(edit runtime)
+  expect runtime.last_report()?.longest_search == 999
+
+  advance_to(edit runtime, :quiet)
+  expect runtime.run(id, :recall(2, oldest)) fails :no_such_variable(2)
+  expect runtime.run(id, :recall(0, oldest)) fails :gone(oldest)
+  expect runtime.current_report()?.longest_search == 0
 }
