@@ -32,10 +32,11 @@ type World {
   patience: Patience? = none,
   // The steps that the collector has spent waiting since it last posted a phase.
   waits: Int = 0,
-  // The cycles that have begun, and the latest one's steps and refusals.
+  // The cycles that have begun, and the latest one's steps, refusals and longest search.
   cycle_count: Int = 0,
   cycle_steps: List<CollectorStep> = [],
   refused: Int = 0,
+  longest_search: Int = 0,
   last_report: CycleReport? = none,
   every_id: List<TaskId>,
 }
@@ -55,7 +56,13 @@ fn World.report(self) -> CycleReport {
   }
 
   freed = @cycle_steps.count(step => step is :freed(_))
-  CycleReport { number: @cycle_count, freed, refused: @refused, holdups }
+  CycleReport {
+    number: @cycle_count,
+    freed,
+    refused: @refused,
+    longest_search: @longest_search,
+    holdups,
+  }
 }
 
 fn steps_of(holdup: Holdup) -> Int { holdup.waits + holdup.stand_ins }
@@ -79,6 +86,16 @@ fn World.is_gone(self, object: Object) -> Bool { not @unfreed.has_all(@reachable
 fn World.garbage(self) -> List<Object> {
   reachable = @reachable()
   @unfreed.keys().filter(object => not reachable.has(object))
+}
+
+// How many of the objects that this one leads to, itself included, are waiting to be swept. A copy
+// of the runtime finishes its sweep to find out.
+fn World.count_unswept_from(self, object: Object) -> Int {
+  if not @runtime.is_collecting() or @runtime.posted_phase() != :quiet { return 0 }
+  var swept = copy @runtime
+  swept.set_patience(0)
+  _ = swept.run_collector()
+  @reachable_from([object]).count(each => @unfreed.has(each) and swept.is_freed(each))
 }
 
 fn World.step_collector(edit self) {
@@ -113,6 +130,7 @@ fn World.step_collector(edit self) {
     @cycle_count += 1
     @cycle_steps = []
     @refused = 0
+    @longest_search = 0
   }
 
   @cycle_steps.push(step)
@@ -179,6 +197,7 @@ fn World.land_write(edit self, at: Int) {
 
 fn World.begin(edit self, at: Int, operation: Operation) {
   is_gone = operation is :recall(_, name) and @is_gone(name)
+  unswept = if operation is :recall(_, name) { @count_unswept_from(name) } else { 0 }
   edit task = @tasks[at]
   @runtime.begin(task.id, operation) catch refusal {
     expect match operation {
@@ -190,6 +209,12 @@ fn World.begin(edit self, at: Int, operation: Operation) {
     }
 
     if refusal == :heap_full and @runtime.is_collecting() { @refused += 1 }
+    if refusal is :gone(_) and @runtime.current_report() is some(report) {
+      // A search that's refused may stop early.
+      expect @longest_search <= report.longest_search <= max(@longest_search, unswept)
+      @longest_search = report.longest_search
+    }
+
     return
   }
 
@@ -207,6 +232,7 @@ fn World.begin(edit self, at: Int, operation: Operation) {
     :recall(into, name) => {
       expect not is_gone and @runtime.status(task.id) != :writing
       task.variables[into] = name
+      @longest_search = max(@longest_search, unswept)
       recalled = @reachable_from([name])
       @garbage_at_cycle_start.retain(object => not recalled.has(object))
     }
