@@ -71,6 +71,8 @@
 - There's a report of the cycle under way and one of the last that finished, and no others are kept.
 - A cycle is under way from the step that posts `recording` to the step that finishes it. An
   allocation that's refused between two cycles is in no report.
+- A recall's search counts an object once it has looked at any of its fields. A recall of a freed
+  object, or of one that the sweep would keep, searches nothing.
 - A report lists each task that was waited or stood in for, even if it has ended. The largest sum of
   the two counts comes first, and ties go to the task that started first. Helping a sleeper doesn't
   count.

@@ -121,6 +121,11 @@ posted, nothing more is traced. So a recall of an object that's waiting to be sw
 garbage that it leads to, and marks all of it or none. That's still one step, but it takes time in
 proportion to that garbage, and a refusal can take as long each time that it's repeated.
 
+Nobody else runs during that search, and it's in no task's interruption. So each cycle's report has
+`longest_search`: the most objects whose fields any one recall looked at, or 0 if none had to
+search. For an accepted recall, those are just the objects that it saved from the sweep. For a
+refused one, they're at most the garbage that it leads to, itself included.
+
 ## A cycle
 The collector posts each phase, and waits until every task has answered. It answers for those that
 are asleep, and stands in for the rest once its patience is used up. A new task starts in the posted
@@ -231,7 +236,7 @@ in proved.stet and its parts, or the methods that have the claims. The laws cove
 listed in proved.stet's `Move`, so a new call has to be added there.
 
 Every limit here counts steps, and not time. A recall during the sweep is one step however much
-garbage it searches. Nobody else runs meanwhile, and no reported interruption includes it.
+garbage it searches. That shows in a report's `longest_search`, and in no interruption.
 
 **What's freed**
 - No object that a task can reach is freed, or loses its slot to another
@@ -335,6 +340,7 @@ Besides the parts that are named above:
 - A new runtime has no patience and no reports, and a refusal in `run` is counted once.
 - The order in which the collector looks at tasks.
 - An object that's gone stays gone.
+- A report's `longest_search`.
 - What's kept for reports doesn't grow as cycles go by. It's at most five entries for each task in
   each of the two cycles. Measured by hand, 10 million cycles took the same memory as 1,000.
 - The numbers in "What a slow task costs" and "Choosing one".

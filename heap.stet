@@ -37,6 +37,8 @@ pub type ObjectHeap {
   pub readonly allocation_count: Int = 0,
   // What that count was when tracing last ended. A white object can't refer to any later one.
   pub readonly count_before_sweep: Int = 0,
+  // How many objects had their fields looked at by the latest recall.
+  pub readonly last_search: Size = 0,
   pub readonly vacant_slots: List<Slot> = [],
   pub readonly gray: List<Slot> = [],
   // The fields that are left of the object that's being traced, as positions in `fields`.
@@ -163,6 +165,11 @@ pub spec fn ObjectHeap.has_only_grayed(self, slot: Slot, before: ObjectHeap) -> 
     and (@fields, @numbers, @vacant_slots) == (before.fields, before.numbers, before.vacant_slots)
 }
 
+// Whether the only change from `before` is what a refused recall notes about its search.
+pub spec fn ObjectHeap.has_only_searched(self, before: ObjectHeap) -> Bool {
+  identical(self, ObjectHeap { ..before, last_search: @last_search })
+}
+
 // Makes an object whose fields are empty, or returns none if the heap is full.
 pub fn ObjectHeap.allocate(edit self, mark: Mark) -> Slot? {
   claim (result is none) == ((old self).object_count() == @capacity)
@@ -252,7 +259,7 @@ pub fn ObjectHeap.mark(edit self, slot: Slot) {
 pub fn ObjectHeap.recall(edit self, object: Object, will_trace: Bool) -> Slot? {
   claim (result is none) == (old self).is_gone(object, will_trace)
   claim if result is none {
-    identical(self, old self)
+    @has_only_searched(old self)
   } else {
     result == object.slot and @is_marked(object.slot)
   }
@@ -277,16 +284,21 @@ pub fn ObjectHeap.recall(edit self, object: Object, will_trace: Bool) -> Slot? {
     }
   }
 
+  @last_search = 0
   if @is_freed(object) { return none }
   if will_trace {
-    proof leads_to_itself(self, object.slot)
+    proof leads_to_itself(old self, object.slot)
     @mark(object.slot)
   } else if @marks[object.slot] != @live_mark {
+    (searched, is_whole) = @search_from(object.slot)
+    @last_search = searched.size
+    if not is_whole { return none }
+
     // The sweep would free all that it leads to, so those turn black together. Doing so in one
     // step holds up no other task's work, since none can reach a white object any more.
-    @blacken(try @white_objects_from(object.slot))
+    @blacken(searched)
   } else {
-    proof stays_in_group(self, object.slot, [])
+    proof stays_in_group(old self, object.slot, [])
   }
 
   object.slot
@@ -316,12 +328,13 @@ fn ObjectHeap.blacken(edit self, slots: [Slot]) {
   }
 }
 
-// A white object and all the others that it leads to, or none if the sweep has freed any of them.
-fn ObjectHeap.white_objects_from(self, root: Slot) -> List<Slot>? {
+// Searches a white object and all the others that it leads to, nearest first, and stops early if
+// the sweep has freed any. Returns those whose fields it looked at, and whether all are whole.
+fn ObjectHeap.search_from(self, root: Slot) -> (List<Slot>, Bool) {
   proved require @has(root), not @is_marked(root)
   claim terminates
-  claim (result is none) == @leads_to_freed(root)
-  claim if result is some(slots) {
+  claim result.1 != @leads_to_freed(root)
+  claim if result is (slots, true) {
     slots.has(root)
       and (every slot in slots { @has(slot) and @leads_to(root, slot) })
       and every link: Link {
@@ -342,7 +355,7 @@ fn ObjectHeap.white_objects_from(self, root: Slot) -> List<Slot>? {
 
       target = @load(slot, field)
       proof leads_on(self, root, Link { slot, field })
-      if @is_vacant_or_new(target) { return none }
+      if @is_vacant_or_new(target) { return (found.keys()[..=done], false) }
       if @marks[target] != @live_mark { found.add(target) }
     }
 
@@ -350,7 +363,7 @@ fn ObjectHeap.white_objects_from(self, root: Slot) -> List<Slot>? {
   }
 
   proof stays_in_group(self, root, found.keys())
-  found.into_list()
+  (found.into_list(), true)
 }
 
 // If a white object refers to such a slot, what was there has been freed.

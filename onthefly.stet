@@ -168,13 +168,16 @@ pub fn Runtime.begin(edit self, id: TaskId, operation: Operation) fails Refusal 
   claim if fails refusal {
     before.is_rightly_refused(operation, refusal, old @roster.posted, old @heap)
       and @roster.tasks[id.number].variables == before.variables
-      and identical(@heap, old @heap)
+      and @heap.has_only_searched(old @heap)
   }
 
   @roster.begin(id, operation, edit @heap) catch refusal {
     if refusal == :heap_full { @ledger.record_full_heap() }
+    if refusal is :gone(_) { @ledger.record_search(@heap.last_search) }
     fail refusal
   }
+
+  if operation is :recall(_, _) { @ledger.record_search(@heap.last_search) }
 }
 
 // Has a task take one step of its write or its answer. A ready task only looks for a handshake,

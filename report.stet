@@ -26,6 +26,7 @@ pub type Tally {
   pub readonly number: Count,
   pub readonly freed: Count = 0,
   pub readonly refused: Count = 0,
+  pub readonly longest_search: Count = 0,
   // One for each run of steps on the same task. The collector stays with a task until it has
   // answered, so a task has at most one in each handshake.
   pub readonly runs: List<Holdup> = [],
@@ -55,6 +56,7 @@ spec fn comes_before(first: Holdup, second: Holdup) -> Bool {
 pub spec fn Tally.is_shown_by(self, report: CycleReport) -> Bool {
   holdups = report.holdups
   (report.number, report.freed, report.refused) == (@number, @freed, @refused)
+    and report.longest_search == @longest_search
     and (every holdup in holdups { is_total_of(holdup, @runs) })
     and (every run in @runs {
       any holdup in holdups { holdup.task == run.task }
@@ -90,7 +92,13 @@ pub fn Tally.report(self) -> CycleReport {
 
   var holdups = totals.values()
   holdups.sort_by(each => (-(i128(each.waits) + each.stand_ins), each.task.number))
-  CycleReport { number: @number, freed: @freed, refused: @refused, holdups }
+  CycleReport {
+    number: @number,
+    freed: @freed,
+    refused: @refused,
+    longest_search: @longest_search,
+    holdups,
+  }
 }
 
 fn Tally.record_step(edit self, step: CollectorStep) {
@@ -123,4 +131,9 @@ pub fn Ledger.record_step(edit self, step: CollectorStep) {
 
 pub fn Ledger.record_full_heap(edit self) {
   if edit @current is some(tally) { tally.refused = one_more(tally.refused) }
+}
+
+// No recall searches between cycles, since every object is marked then.
+pub fn Ledger.record_search(edit self, objects: Count) {
+  if edit @current is some(tally) { tally.longest_search = max(tally.longest_search, objects) }
 }
