@@ -229,3 +229,27 @@ test "a refused recall's search is reported too, and only in its own cycle" {
   expect runtime.run(id, :recall(0, oldest)) fails :gone(oldest)
   expect runtime.current_report()?.longest_search == 0
 }
+
+test "a refusal doesn't count against what the object leads to, or what later takes its room" {
+  var runtime = Runtime(capacity: 3, field_count: 2)
+  id = runtime.start(3)
+  names = List.filled_by(3, variable => allocate(edit runtime, id, variable))
+  (w, x, y) = (names[0], names[1], names[2])
+  runtime.run(id, :store(object: 1, field: 0, from: 0))
+  runtime.run(id, :store(object: 1, field: 1, from: 2))
+  for variable in 0..3 { runtime.run(id, :clear(variable)) }
+  sweep_until_freed(edit runtime, y)
+  expect runtime.object_count() == 2
+  for _ in 0..2 { expect runtime.run(id, :recall(0, x)) fails :gone(x) }
+  runtime.run(id, :recall(0, w))
+  collect(edit runtime)
+  expect runtime.last_report()?.freed == 2 and runtime.is_freed(x) and not runtime.is_freed(w)
+
+  newer = [allocate(edit runtime, id, 1), allocate(edit runtime, id, 2)]
+  for variable in [1, 2] { runtime.run(id, :clear(variable)) }
+  advance_to(edit runtime, :quiet)
+  for name in newer {
+    runtime.run(id, :recall(1, name))
+    expect runtime.object_in(id, 1) == name
+  }
+}

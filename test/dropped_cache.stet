@@ -1,0 +1,67 @@
+// Recalls each entry of a large linked cache once, after the sweep has freed one of them.
+
+import onthefly { Object, Runtime, TaskId }
+import random
+
+const length = 200_000
+const time_limit = 2s
+
+type Shape = list | ring | doubly_linked
+type Order = oldest_first | newest_first | shuffled
+
+// Each entry's first field holds the next newer one, and any second field the one before it.
+fn drop_cache(edit runtime: Runtime, id: TaskId, shape: Shape) -> List<Object> {
+  var names = List<Object>()
+  for at in 0..length {
+    runtime.run(id, :allocate(into: 1))
+    names.push(runtime.object_in(id, 1) else panic("nothing was allocated"))
+    if at > 0 { runtime.run(id, :store(object: 0, field: 0, from: 1)) }
+    if shape == :doubly_linked { runtime.run(id, :store(object: 1, field: 1, from: 0)) }
+    runtime.run(id, :assign(into: 0, from: 1))
+  }
+
+  if shape == :ring {
+    runtime.run(id, :recall(1, names[0]))
+    runtime.run(id, :store(object: 0, field: 0, from: 1))
+  }
+
+  for variable in 0..2 { runtime.run(id, :clear(variable)) }
+  names
+}
+
+fn step_collector(edit runtime: Runtime) {
+  if runtime.step_collector() is :waiting_for(awaited) { runtime.catch_up(awaited) }
+}
+
+fn time_refusals(shape: Shape, order: Order, has_steps_between: Bool) -> Duration {
+  var runtime = Runtime(2 * length, field_count: if shape == :doubly_linked { 2 } else { 1 })
+  id = runtime.start(2)
+  var names = drop_cache(edit runtime, id, shape), rng = random.new(1)
+  match order {
+    :oldest_first => {}
+    :newest_first => names.reverse()
+    :shuffled => rng.shuffle(edit names)
+  }
+
+  while runtime.object_count() == length { step_collector(edit runtime) }
+
+  start = Clock.monotonic()
+  var refusals = 0
+  for name in names {
+    runtime.run(id, :recall(0, name)) catch :gone(_) { refusals += 1 }
+    if has_steps_between and runtime.is_collecting() { step_collector(edit runtime) }
+    if Clock.monotonic() - start > time_limit { panic("only {refusals} were refused in time") }
+  }
+
+  if refusals != length { panic("an entry that leads to a freed one was recalled") }
+  Clock.monotonic() - start
+}
+
+fn main() {
+  for shape in Shape.all {
+    for order in Order.all {
+      (alone, with_steps) = (time_refusals(shape, order, false), time_refusals(shape, order, true))
+      Console.print("{shape}, {order}: {alone.ms()} ms, or {with_steps.ms()} with steps between")
+    }
+  }
+}
