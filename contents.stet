@@ -93,6 +93,31 @@ spec fn has_broken(runtime: Runtime, link: Link) -> Bool {
   runtime.posted_phase() == :quiet and runtime.heap.is_broken(link)
 }
 
+// Recalls a name before and after any schedule, and returns the two refusals. Once it has been
+// refused as gone, it's never accepted, and never searched for again.
+pub fn repeats_refusal_at_once(
+  edit runtime: Runtime,
+  name: Object,
+  first: (TaskId, Int),
+  schedule: [Move],
+  second: (TaskId, Int),
+) -> (Refusal?, Refusal?) {
+  require runtime.heap.numbers.get(name.slot) is some(latest) and name.number <= latest
+
+  claim if result.0 == :gone(name) {
+    result.1 is some(again) and (again != :gone(name) or runtime.heap.last_search == 0)
+  }
+
+  refusal = try_recall(edit runtime, first.0, first.1, name)
+  for move in schedule { make(edit runtime, move) }
+  (refusal, try_recall(edit runtime, second.0, second.1, name))
+}
+
+fn try_recall(edit runtime: Runtime, id: TaskId, into: Int, name: Object) -> Refusal? {
+  runtime.begin(id, :recall(into, name)) catch refusal { return refusal }
+  none
+}
+
 // Begins a write, and follows any schedule until it's over. Returns whether it is. Unless the task
 // has ended, the field then holds what was asked, whatever the others stored there meanwhile.
 pub fn stores_what_was_asked(

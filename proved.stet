@@ -3,7 +3,7 @@
 part contents, garbage, patience, reporting
 
 import ./heap { Link, Object, ObjectHeap, Slot, empty }
-import ./onthefly { Operation, Patience, Runtime, TaskId }
+import ./onthefly { Operation, Patience, Refusal, Runtime, TaskId }
 import ./phase { Notice }
 import ./progress { answer_steps_left, write_steps_left }
 import ./report { Tally }
