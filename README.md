@@ -119,7 +119,17 @@ no longer be given back whole.
 A recall marks its object, which then lasts through any cycle that's under way. Once `quiet` is
 posted, nothing more is traced. So a recall of an object that's waiting to be swept looks at all the
 garbage that it leads to, and marks all of it or none. That's still one step, but it takes time in
-proportion to that garbage, and a refusal can take as long each time that it's repeated.
+proportion to that garbage.
+
+A refusal is remembered, for the object and for the others on its way to the freed one. So repeating
+it takes a fixed time, and recalling every entry of a dropped list, doubly linked list or ring takes
+time in proportion to its length, in any order and with or without collector steps between.
+
+**One shape can still be slow: many gone objects that share a large piece of other garbage.** A
+search goes nearest first, and stops at an object that's known to be gone. The garbage that it
+passes on the way isn't remembered, since it may be whole now and gone after the sweep's next step.
+So each of those recalls can search it again. Take a list of 40,000 whose entries all refer to one
+dropped tree of 40,000. Recalling every 20th entry, from the freed end, took 1.6 s in all.
 
 Nobody else runs during that search, and it's in no task's interruption. So each cycle's report has
 `longest_search`: the most objects whose fields any one recall looked at, or 0 if none had to

@@ -13,7 +13,10 @@ pub type Slot = u32
 pub const empty: Slot = 0
 
 pub type FieldCount = Int where 1 <= it <= 0xffff_ffff
-pub type Mark = vacant | even | odd
+
+// `gone` is a kind of white. It notes that a recall found the object to lead to a freed one, so
+// that none has to search it again. The sweep is sure to free it, which also clears the note.
+pub type Mark = vacant | even | odd | gone
 
 // Names an object, without keeping it alive. Objects are numbered from 1 as they're allocated, and
 // a number is never used again.
@@ -49,7 +52,7 @@ pub type ObjectHeap {
 }
   claim 1 <= @marks.size <= @capacity + 1 and @numbers.size == @marks.size
   claim @fields.size == @marks.size * @field_count
-  claim @live_mark != :vacant and @marks[empty] == @live_mark
+  claim @live_mark is :even | :odd and @marks[empty] == @live_mark
   claim @allocation_count >= 0 and every number in @numbers { number <= @allocation_count }
   claim @numbers[empty] == 0 and 0 <= @count_before_sweep <= @allocation_count
 
@@ -167,7 +170,11 @@ pub spec fn ObjectHeap.has_only_grayed(self, slot: Slot, before: ObjectHeap) -> 
 
 // Whether the only change from `before` is what a refused recall notes about its search.
 pub spec fn ObjectHeap.has_only_searched(self, before: ObjectHeap) -> Bool {
-  identical(self, ObjectHeap { ..before, last_search: @last_search })
+  identical(self, ObjectHeap { ..before, marks: @marks, last_search: @last_search })
+    and @marks.size == before.marks.size
+    and every slot, mark in before.marks {
+      @marks[slot] == mark or (@marks[slot] == :gone and mark != :vacant and mark != @live_mark)
+    }
 }
 
 // Makes an object whose fields are empty, or returns none if the heap is full.
@@ -289,10 +296,15 @@ pub fn ObjectHeap.recall(edit self, object: Object, will_trace: Bool) -> Slot? {
   if will_trace {
     proof leads_to_itself(old self, object.slot)
     @mark(object.slot)
+  } else if @marks[object.slot] == :gone {
+    return none
   } else if @marks[object.slot] != @live_mark {
     (searched, is_whole) = @search_from(object.slot)
     @last_search = searched.size
-    if not is_whole { return none }
+    if not is_whole {
+      @mark_gone(searched)
+      return none
+    }
 
     // The sweep would free all that it leads to, so those turn black together. Doing so in one
     // step holds up no other task's work, since none can reach a white object any more.
@@ -328,8 +340,26 @@ fn ObjectHeap.blacken(edit self, slots: [Slot]) {
   }
 }
 
+// Goes back over a search that failed, and marks each object that refers to a lost one. An object
+// was searched after the one that it was found through, so that covers the whole way from the root.
+// The others may be whole, and are left as they are.
+fn ObjectHeap.mark_gone(edit self, searched: [Slot]) {
+  for slot in reverse searched {
+    if @refers_to_lost(slot) { @marks[slot] = :gone }
+  }
+}
+
+fn ObjectHeap.refers_to_lost(self, slot: Slot) -> Bool {
+  for field in 0..@field_count {
+    if @is_lost(@load(slot, field)) { return true }
+  }
+
+  false
+}
+
 // Searches a white object and all the others that it leads to, nearest first, and stops early if
-// the sweep has freed any. Returns those whose fields it looked at, and whether all are whole.
+// any is lost. Returns those whose fields it looked at, and whether all are whole. Going deepest
+// first could follow a doubly linked list to its far end on every recall.
 fn ObjectHeap.search_from(self, root: Slot) -> (List<Slot>, Bool) {
   proved require @has(root), not @is_marked(root)
   claim terminates
@@ -355,7 +385,7 @@ fn ObjectHeap.search_from(self, root: Slot) -> (List<Slot>, Bool) {
 
       target = @load(slot, field)
       proof leads_on(self, root, Link { slot, field })
-      if @is_vacant_or_new(target) { return (found.keys()[..=done], false) }
+      if @is_lost(target) { return (found.keys()[..=done], false) }
       if @marks[target] != @live_mark { found.add(target) }
     }
 
@@ -366,9 +396,9 @@ fn ObjectHeap.search_from(self, root: Slot) -> (List<Slot>, Bool) {
   (found.into_list(), true)
 }
 
-// If a white object refers to such a slot, what was there has been freed.
-fn ObjectHeap.is_vacant_or_new(self, slot: Slot) -> Bool {
-  @marks[slot] == :vacant or @numbers[slot] > @count_before_sweep
+// If a white object refers to such a slot, what was there has been freed or is known to be gone.
+fn ObjectHeap.is_lost(self, slot: Slot) -> Bool {
+  @marks[slot] is :vacant | :gone or @numbers[slot] > @count_before_sweep
 }
 
 // Marks what one field of a gray object refers to. Returns false if nothing was left to trace.

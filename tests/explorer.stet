@@ -199,6 +199,7 @@ fn World.key(self) -> i128 {
     if @heap.marks[slot] == :vacant { continue }
     key.add_mark(@heap.marks[slot])
     key.add(Int(@broken.has(slot)), width: 1)
+    key.add(Int(@heap.marks[slot] == :gone), width: 1)
     is_condemned = @roster.posted.phase == :quiet and @heap.marks[slot] != @heap.live_mark
     for field in 0..@heap.field_count {
       target = @heap.load(slot, field)
