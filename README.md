@@ -320,8 +320,10 @@ garbage it searches. That shows in a report's `longest_search`, and in no interr
   that asks for that (`sleeps_and_ends_only_when_asked`).
 - A ready task's operation is refused only if it names a variable or a field that doesn't exist,
   goes through an empty variable, allocates when the heap has `capacity` objects, garbage included,
-  or recalls an object that has been freed or leads to one that has (`begin`,
-  `tells_broken_fields`).
+  or recalls an object that has been freed or leads to one that has, whatever was recalled or
+  refused before (`begin`, `tells_broken_fields`).
+- Once a recall has been refused as gone, that name is never accepted again, and never searched for
+  again (`repeats_refusal_at_once`).
 - A handshake never stops a ready task from spawning or sleeping, or a sleeping one from waking.
 - When `begin`, `spawn`, `sleep` or `wake` refuses, the reason that it gives is true.
 - A task finishes a write within three more steps of its own, and an answer within one step for each
@@ -349,7 +351,8 @@ Besides the parts that are named above:
   `run_collector` begins a cycle if none is under way. Only hand-written schedules test that.
 - A new runtime has no patience and no reports, and a refusal in `run` is counted once.
 - The order in which the collector looks at tasks.
-- An object that's gone stays gone.
+- An object that's gone stays gone, even if nobody has tried to recall it.
+- Recalling every entry of a list or a ring searches at most twice its length (heap.tests).
 - A report's `longest_search`.
 - What's kept for reports doesn't grow as cycles go by. It's at most five entries for each task in
   each of the two cycles. Measured by hand, 10 million cycles took the same memory as 1,000.

@@ -109,11 +109,45 @@ pub fn repeats_refusal_at_once(
   }
 
   refusal = try_recall(edit runtime, first.0, first.1, name)
-  for move in schedule { make(edit runtime, move) }
+  for move in schedule {
+    invariant name.slot < runtime.heap.marks.size and name.number <= runtime.heap.numbers[name.slot]
+    invariant refusal != :gone(name) or runtime.heap.is_known_gone(name)
+
+    make_with_gone(edit runtime, move, name)
+  }
+
   (refusal, try_recall(edit runtime, second.0, second.1, name))
 }
 
+fn make_with_gone(edit runtime: Runtime, move: Move, name: Object) {
+  proved require name.slot < runtime.heap.marks.size
+  spec before = (old runtime).heap
+  spec slot = name.slot
+
+  claim slot < runtime.heap.marks.size and before.numbers[slot] <= runtime.heap.numbers[slot]
+  claim if before.marks[slot] is :vacant | :gone {
+    runtime.heap.marks[slot] is :vacant | :gone or before.numbers[slot] < runtime.heap.numbers[slot]
+  }
+
+  prove every task in runtime.roster.tasks {
+    not task.refers_to(slot) or before.marks[slot] is not :vacant | :gone
+  }
+
+  // These do just what `make` does, but the proof needs them apart.
+  match move {
+    :collect => _ = runtime.step_collector()
+    :begin(id, :recall(into, other)) => runtime.begin(id, :recall(into, other)) catch _ {}
+    else => make(edit runtime, move)
+  }
+}
+
 fn try_recall(edit runtime: Runtime, id: TaskId, into: Int, name: Object) -> Refusal? {
+  claim runtime.heap.numbers == (old runtime).heap.numbers
+  claim if result == :gone(name) { runtime.heap.is_known_gone(name) }
+  claim if (old runtime).heap.is_known_gone(name) {
+    result is some(refusal) and (refusal != :gone(name) or runtime.heap.last_search == 0)
+  }
+
   runtime.begin(id, :recall(into, name)) catch refusal { return refusal }
   none
 }

@@ -73,6 +73,12 @@ fn make_with_garbage(
   make(edit runtime, move)
   spec after = runtime.heap
 
+  prove if move is :begin(id, _) | :step(id) {
+    now = runtime.roster.tasks[id.number]
+    runtime.roster.tasks == (old runtime).roster.tasks.with_item_at(id.number, now)
+      and now.has_stayed_within_reach((old runtime).roster.tasks[id.number], before, after)
+  }
+
   // A task's move leaves the cycle where it was.
   prove runtime.collector.is_collecting == (old runtime).collector.is_collecting
     and runtime.collector.last_unswept == (old runtime).collector.last_unswept

@@ -91,6 +91,11 @@ pub fn ObjectHeap.is_freed(self, object: Object) -> Bool {
   @marks[object.slot] == :vacant or @numbers[object.slot] != object.number
 }
 
+// Whether a recall can tell that an object is gone without a search.
+pub fn ObjectHeap.is_known_gone(self, object: Object) -> Bool {
+  @is_freed(object) or @marks[object.slot] == :gone
+}
+
 // Whether a slot has an object, or is the empty one.
 pub spec fn ObjectHeap.has(self, slot: Slot) -> Bool {
   slot < @marks.size and @marks[slot] != :vacant
@@ -194,6 +199,8 @@ pub fn ObjectHeap.allocate(edit self, mark: Mark) -> Slot? {
     result == link.slot or @is_traced(link) == (old self).is_traced(link)
   }
 
+  claim if mark != :gone { @keeps_gone_marks_true(old self) } by { stays_gone(old self, self) }
+
   slot = @vacant_slots.pop() else { try @add_slot() }
   @allocation_count = @next_number()
   @marks[slot] = mark
@@ -232,6 +239,9 @@ pub fn ObjectHeap.store(edit self, slot: Slot, field: Size, target: Slot) {
   }
 
   claim every link: Link { @is_traced(link) == (old self).is_traced(link) }
+  claim if field < @field_count and @is_marked(slot) { @keeps_gone_marks_true(old self) } by {
+    stays_gone(old self, self)
+  }
 
   @fields[@first_field(slot) + field] = target
 }
@@ -264,11 +274,21 @@ pub fn ObjectHeap.mark(edit self, slot: Slot) {
 // Keeps a named object through this cycle and returns its slot, or returns none if it's gone.
 // Nothing may refer to it, so the collector wouldn't find it unless it was marked here.
 pub fn ObjectHeap.recall(edit self, object: Object, will_trace: Bool) -> Slot? {
-  claim (result is none) == (old self).is_gone(object, will_trace)
+  spec is_sound = (old self).has_sound_marks(will_trace)
+
+  claim if is_sound { (result is none) == (old self).is_gone(object, will_trace) }
+  claim if is_sound { @has_sound_marks(will_trace) } by { stays_gone(old self, self) }
   claim if result is none {
     @has_only_searched(old self)
   } else {
     result == object.slot and @is_marked(object.slot)
+  }
+
+  // A refusal is remembered, and then needs no search.
+  claim if result is none { @is_known_gone(object) }
+  claim if (old self).is_known_gone(object) { result is none and @last_search == 0 }
+  claim if is_sound {
+    every slot: Slot { (old @marks).get(slot) != :gone or @marks.get(slot) == :gone }
   }
 
   claim every slot: Slot { @has(slot) == (old self).has(slot) }
@@ -278,7 +298,7 @@ pub fn ObjectHeap.recall(edit self, object: Object, will_trace: Bool) -> Slot? {
   // It marks only what the object leads to.
   claim every slot: Slot {
     if slot < @marks.size and @marks[slot] != (old @marks)[slot] {
-      @is_marked(slot) and (old self).leads_to(object.slot, slot)
+      (result is none or @is_marked(slot)) and (old self).leads_to(object.slot, slot)
     }
   }
 
@@ -292,15 +312,16 @@ pub fn ObjectHeap.recall(edit self, object: Object, will_trace: Bool) -> Slot? {
   }
 
   @last_search = 0
-  if @is_freed(object) { return none }
+  proof stays_gone(old self, self)
+  proof leads_to_same(old self, self, object.slot)
+  if @is_known_gone(object) { return none }
   if will_trace {
     proof leads_to_itself(old self, object.slot)
     @mark(object.slot)
-  } else if @marks[object.slot] == :gone {
-    return none
   } else if @marks[object.slot] != @live_mark {
     (searched, is_whole) = @search_from(object.slot)
     @last_search = searched.size
+    proof stays_gone(old self, self)
     if not is_whole {
       @mark_gone(searched)
       return none
@@ -344,14 +365,48 @@ fn ObjectHeap.blacken(edit self, slots: [Slot]) {
 // was searched after the one that it was found through, so that covers the whole way from the root.
 // The others may be whole, and are left as they are.
 fn ObjectHeap.mark_gone(edit self, searched: [Slot]) {
-  for slot in reverse searched {
-    if @refers_to_lost(slot) { @marks[slot] = :gone }
+  proved require every slot in searched { @has(slot) and not @is_marked(slot) }
+  proved require @is_way_to_lost(searched)
+  claim terminates
+  claim @marks.get(searched[0]) == :gone
+  claim @has_only_searched(old self)
+  claim every slot, mark in old @marks { @marks[slot] == mark or searched.has(Slot(slot)) }
+  claim @marks.count(mark => mark == :vacant) == (old @marks).count(mark => mark == :vacant)
+  claim @marks.count_of(@live_mark) == (old @marks).count_of(@live_mark)
+  claim every link: Link { @target(link) == (old self).target(link) }
+  claim @keeps_gone_marks_true(old self)
+
+  for at, slot in reverse searched {
+    invariant @has_only_searched(old self)
+    invariant every each, mark in old @marks { @marks[each] == mark or searched.has(Slot(each)) }
+    invariant every link: Link { @target(link) == (old self).target(link) }
+    invariant @keeps_gone_marks_true(old self)
+    invariant @marks[searched[0]] == :gone
+      or any link: Link { searched[..at].has(link.slot) and @is_lost_at(link) }
+
+    spec before = self
+    if @refers_to_lost(slot) {
+      @marks[slot] = :gone
+      proof stays_gone(before, self)
+    }
   }
 }
 
 fn ObjectHeap.refers_to_lost(self, slot: Slot) -> Bool {
+  proved require @has(slot), not @is_marked(slot)
+  claim terminates
+  claim result or every field: Size { not @is_lost_at(Link { slot, field }) }
+  claim if result and @are_gone_marks_true() { @leads_to_freed(slot) }
+
   for field in 0..@field_count {
-    if @is_lost(@load(slot, field)) { return true }
+    invariant every earlier: Size {
+      earlier >= field or not @is_lost_at(Link { slot, field: earlier })
+    }
+
+    target = @load(slot, field)
+    prove target == @target(Link { slot, field })
+    proof leads_back(self, Link { slot, field })
+    if @is_lost(target) { return true }
   }
 
   false
@@ -363,28 +418,36 @@ fn ObjectHeap.refers_to_lost(self, slot: Slot) -> Bool {
 fn ObjectHeap.search_from(self, root: Slot) -> (List<Slot>, Bool) {
   proved require @has(root), not @is_marked(root)
   claim terminates
-  claim result.1 != @leads_to_freed(root)
-  claim if result is (slots, true) {
-    slots.has(root)
-      and (every slot in slots { @has(slot) and @leads_to(root, slot) })
-      and every link: Link {
-        if slots.has(link.slot) { @is_whole_within(slots, link) }
-      }
+  claim if @are_gone_marks_true() { result.1 != @leads_to_freed(root) }
+  claim result.0.first() == root
+  claim every slot in result.0 {
+    @has(slot) and not @is_marked(slot) and @leads_to(root, slot)
+  }
+
+  claim if result.1 {
+    (every slot in result.0 { not @leads_to_freed(slot) }) and every link: Link {
+      if result.0.has(link.slot) { @is_whole_within(result.0, link) }
+    }
+  } else {
+    @is_way_to_lost(result.0)
   }
 
   proof leads_to_itself(self, root)
   var found = Set.of([root]), done = 0
   while done < found.size {
     invariant @has_searched(root, found, done, 0)
+    invariant found.key_at(0) == root and @is_found_in_order(found.keys())
     decreases @marks.size - done
 
     proof pigeonhole_in_range(found.keys(), each => Int(each), 0, @marks.size)
     slot = found.key_at(done)
     for field in 0..@field_count {
       invariant found.position(slot) == done and @has_searched(root, found, done, field)
+      invariant found.key_at(0) == root and @is_found_in_order(found.keys())
 
       target = @load(slot, field)
       proof leads_on(self, root, Link { slot, field })
+      proof leads_through(self, root, target)
       if @is_lost(target) { return (found.keys()[..=done], false) }
       if @marks[target] != @live_mark { found.add(target) }
     }
@@ -392,7 +455,10 @@ fn ObjectHeap.search_from(self, root: Slot) -> (List<Slot>, Bool) {
     done += 1
   }
 
-  proof stays_in_group(self, root, found.keys())
+  prove every slot in found { not @leads_to_freed(slot) } by {
+    stays_in_group(self, slot, found.keys())
+  }
+
   (found.into_list(), true)
 }
 
@@ -439,6 +505,8 @@ pub fn ObjectHeap.sweep(edit self, slot: Slot) -> Bool {
   claim every link: Link {
     @target(link) == if result and link.slot == slot { empty } else { (old self).target(link) }
   }
+
+  claim @keeps_gone_marks_true(old self) by { stays_gone(old self, self) }
 
   if @marks[slot] == @live_mark or @marks[slot] == :vacant { return false }
   @marks[slot] = :vacant

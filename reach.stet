@@ -30,6 +30,47 @@ pub spec fn ObjectHeap.leads_to_freed(self, root: Slot) -> Bool {
   any link: Link { @leads_to(root, link.slot) and @is_broken(link) }
 }
 
+// Whether every object that's marked as gone really is.
+spec fn ObjectHeap.are_gone_marks_true(self) -> Bool {
+  opaque
+
+  every slot: Slot {
+    if @marks.get(slot) == :gone { @leads_to_freed(slot) }
+  }
+}
+
+// Nothing is gone until tracing has ended.
+pub spec fn ObjectHeap.has_sound_marks(self, will_trace: Bool) -> Bool {
+  if will_trace { @has_no_gone_marks() } else { @are_gone_marks_true() }
+}
+
+spec fn ObjectHeap.has_no_gone_marks(self) -> Bool {
+  opaque
+
+  claim if result { @are_gone_marks_true() }
+
+  every slot: Slot { @marks.get(slot) != :gone }
+}
+
+spec fn ObjectHeap.keeps_gone_marks_true(self, before: ObjectHeap) -> Bool {
+  if before.are_gone_marks_true() { @are_gone_marks_true() }
+}
+
+spec fn ObjectHeap.is_lost_at(self, link: Link) -> Bool {
+  @is_broken(link) or @marks.get(@target(link)) == :gone
+}
+
+// Whether an earlier object refers to each but the first.
+spec fn ObjectHeap.is_found_in_order(self, slots: [Slot]) -> Bool {
+  every at in 1..slots.size {
+    any link: Link { slots[..at].has(link.slot) and @target(link) == slots[at] }
+  }
+}
+
+spec fn ObjectHeap.is_way_to_lost(self, slots: [Slot]) -> Bool {
+  @is_found_in_order(slots) and any link: Link { slots.has(link.slot) and @is_lost_at(link) }
+}
+
 pub spec fn ObjectHeap.is_gone(self, object: Object, will_trace: Bool) -> Bool {
   not @has(object.slot)
     or @numbers[object.slot] != object.number
@@ -95,6 +136,102 @@ proof fn leads_on(heap: ObjectHeap, root: Slot, link: Link) {
   }
 }
 
+proof fn leads_through(heap: ObjectHeap, root: Slot, middle: Slot) {
+  require heap.leads_to(root, middle)
+  claim if heap.leads_to_freed(middle) { heap.leads_to_freed(root) }
+
+  prove every link: Link {
+    if heap.leads_to(root, link.slot) and not heap.is_marked(link.slot) {
+      heap.leads_to(root, heap.target(link))
+    }
+  } by {
+    leads_on(heap, root, link)
+  }
+
+  prove every route: Route {
+    slot = heap.follow_white(middle, route.fields)
+    slot == empty or heap.leads_to(root, slot)
+  }
+}
+
+proof fn leads_back(heap: ObjectHeap, link: Link) {
+  require not heap.is_marked(link.slot)
+  claim if heap.is_broken(link) or heap.leads_to_freed(heap.target(link)) {
+    heap.leads_to_freed(link.slot)
+  }
+
+  leads_to_itself(heap, link.slot)
+  leads_on(heap, link.slot, link)
+  leads_through(heap, link.slot, heap.target(link))
+}
+
+// Whether each object that led to a freed one has since been freed, or is as it was.
+spec fn ObjectHeap.has_mended_nothing(self, before: ObjectHeap) -> Bool {
+  every link: Link {
+    if before.leads_to_freed(link.slot) and @has(link.slot) {
+      not @is_marked(link.slot)
+        and @target(link) == before.target(link)
+        and (@is_broken(link) or not before.is_broken(link))
+    }
+  }
+}
+
+proof fn still_leads_to_freed(before: ObjectHeap, after: ObjectHeap, root: Slot) {
+  require after.has_mended_nothing(before), before.leads_to_freed(root), after.has(root)
+  claim after.leads_to_freed(root)
+
+  leads_to_itself(after, root)
+  prove every link: Link {
+    if not before.is_marked(link.slot)
+        and (before.is_broken(link) or before.leads_to_freed(before.target(link))) {
+      before.leads_to_freed(link.slot)
+    }
+  } by {
+    leads_back(before, link)
+  }
+
+  prove every link: Link {
+    if after.leads_to(root, link.slot) and not after.is_marked(link.slot) {
+      after.leads_to(root, after.target(link))
+    }
+  } by {
+    leads_on(after, root, link)
+  }
+
+  only_white_lead_to_freed(before, empty)
+  prove after.leads_to_freed(root) or every route: Route {
+    slot = before.follow_white(root, route.fields)
+    if before.leads_to_freed(slot) { after.leads_to(root, slot) and after.has(slot) }
+  }
+}
+
+proof fn only_white_lead_to_freed(heap: ObjectHeap, root: Slot) {
+  claim if heap.leads_to_freed(root) { heap.has(root) and not heap.is_marked(root) }
+
+  prove if heap.is_marked(root) or not heap.has(root) {
+    every route: Route {
+      slot = heap.follow_white(root, route.fields)
+      slot == root or slot == empty
+    }
+  }
+}
+
+proof fn stays_gone(before: ObjectHeap, after: ObjectHeap) {
+  claim every slot: Slot {
+    if before.leads_to_freed(slot) { before.has(slot) and not before.is_marked(slot) }
+  } by {
+    only_white_lead_to_freed(before, slot)
+  }
+
+  claim every slot: Slot {
+    if after.has_mended_nothing(before) and before.leads_to_freed(slot) and after.has(slot) {
+      after.leads_to_freed(slot)
+    }
+  } by {
+    still_leads_to_freed(before, after, slot)
+  }
+}
+
 proof fn stays_in_group(heap: ObjectHeap, root: Slot, group: [Slot]) {
   require heap.is_marked(root) or group.has(root)
   require every link: Link {
@@ -127,6 +264,7 @@ proof fn leads_to_same(before: ObjectHeap, after: ObjectHeap, root: Slot) {
   about after.has_same_white_objects(before), after.leads_to_freed(root)
   claim if after.has_same_white_objects(before) {
     after.leads_to_freed(root) == before.leads_to_freed(root)
+      and every slot: Slot { after.leads_to(root, slot) == before.leads_to(root, slot) }
   }
 
   if after.has_same_white_objects(before) {

@@ -8,7 +8,7 @@
 // So when the sweep begins, tasks and marked objects refer only to marked objects.
 //
 // A recall marks its object, and so promises it. Once tracing has ended, it has to mark all that
-// the object leads to.
+// the object leads to. One that's refused marks objects as gone, and no later step can mend those.
 
 import ./collector { Collector }
 import ./heap { Link, Mark, ObjectHeap, Slot, empty }
@@ -47,9 +47,10 @@ spec fn is_sweep_safe(collector: Collector, posted: Notice, heap: ObjectHeap) ->
 }
 
 spec fn is_heap_safe(heap: ObjectHeap, posted: Notice) -> Bool {
-  posted.birth_mark != :vacant
+  posted.birth_mark is :even | :odd
     and (posted.birth_mark != heap.live_mark) == (posted.phase is :recording | :settling)
     and (posted.phase != :quiet or not heap.has_gray())
+    and heap.has_sound_marks(posted.phase != :quiet)
     and every link: Link { is_link_safe(heap, posted, link) }
 }
 
@@ -91,7 +92,7 @@ spec fn is_task_safe(task: Task, posted: Notice, heap: ObjectHeap) -> Bool {
 spec fn is_notice_safe(notice: Notice, posted: Notice, live_mark: Mark) -> Bool {
   is_born_black = notice.phase is :marking | :tracing or posted.phase == :quiet
   (notice.phase == posted.phase or next_phase(notice.phase) == posted.phase)
-    and notice.birth_mark != :vacant
+    and notice.birth_mark is :even | :odd
     and (notice.birth_mark == live_mark) == is_born_black
 }
 

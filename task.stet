@@ -264,7 +264,7 @@ spec fn Task.has_only_recalled(
 // Takes an operation's first step. Only a recorded write has more.
 pub fn Task.begin(edit self, operation: Operation, posted: Notice, edit heap: ObjectHeap) {
   claim safety.is_kept(old self, self, posted, old heap, heap)
-  claim if succeeds and operation is :recall(_, name) {
+  claim if operation is :recall(_, name) {
     @has_only_recalled(name, old self, old heap, heap)
   } else {
     @has_stayed_within_reach(old self, old heap, heap)
