@@ -1,5 +1,5 @@
 import onthefly { Phase, Runtime }
-import ./helpers { advance_to, allocate, collect }
+import ./helpers { advance_to, allocate, collect, collect_alone, last_holdups }
 
 test "the collector answers for a task that falls asleep, and keeps its objects" {
   var runtime = Runtime(capacity: 2, field_count: 1)
@@ -113,4 +113,30 @@ test "a slow task decides whether a sleeper's variables are marked for it, but n
   runtime.wake(sleeper)
   runtime.catch_up(sleeper)
   expect runtime.longest_interruption(sleeper) == if has_slow_task { 1001 } else { 0 }
+}
+
+test "a million tasks that have ended add no step to a cycle" {
+  var runtime = Runtime(capacity: 10, field_count: 1)
+  runtime.set_patience(0)
+  _ = allocate(edit runtime, runtime.start(1), 0)
+  for _ in 0..each(0, 1_000_000) { runtime.end(runtime.start(1)) }
+  expect collect_alone(edit runtime).size == 19
+}
+
+test "a task that ends during a handshake hides no other, and its record can still be read" {
+  var runtime = Runtime(capacity: 10, field_count: 1)
+  (a, b, c) = (runtime.start(1), runtime.start(1), runtime.start(1))
+  collect(edit runtime)
+  expect runtime.step_collector() == :posted(:recording)
+  runtime.catch_up(c)
+  runtime.end(b)
+  expect runtime.run_collector() == a and runtime.posted_phase() == :recording
+  runtime.end(a)
+  expect runtime.run_collector() == c and runtime.posted_phase() == :settling
+  expect runtime.status(b) == :ended and runtime.longest_interruption(b) == 2
+  expect runtime.phase_of(b) == :quiet
+  expect last_holdups(runtime) == [(a, 5, 0), (b, 5, 0), (c, 5, 0)]
+
+  collect(edit runtime)
+  expect last_holdups(runtime) == [(c, 5, 0), (a, 1, 0)]
 }
