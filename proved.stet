@@ -198,14 +198,14 @@ fn make_for_task(edit runtime: Runtime, move: Move) {
   make(edit runtime, move)
 }
 
-// A task that starts later has no part in this limit.
+// A task that has ended, or that starts later, has no part in this limit.
 spec fn handshake_limit(runtime: Runtime) -> Int {
   claim progress.handshake_left(runtime.roster) <= result
 
-  runtime.roster.members.size + runtime.roster.tasks.sum(task => if task.activity is :ended {
+  runtime.roster.tasks.sum(task => if task.activity is :ended {
     0
   } else {
-    task.variable_count + 5
+    task.variable_count + 6
   })
 }
 

@@ -10,7 +10,7 @@ const variable_count = 3
 
 type Habit = starting | relaying | napping | growing_a_list | rewriting | recalling
 
-type Crowd { runtime: Runtime, worker: TaskId, names: List<Object>, task_count: Int = 1 }
+type Crowd { runtime: Runtime, worker: TaskId, names: List<Object> }
 
 // Gives the worker one turn. Its variable 0 always holds the first object.
 fn Crowd.act(edit self, habit: Habit, turn: Int) {
@@ -24,13 +24,11 @@ fn Crowd.act(edit self, habit: Habit, turn: Int) {
   match habit {
     :starting => {
       @runtime.end(@runtime.start(variable_count))
-      @task_count += 1
       @runtime.step(@worker)
     }
     :relaying => {
       next = @runtime.spawn(@worker, argument: 0, variable_count: variable_count)
       @runtime.end(replace(edit @worker, next))
-      @task_count += 1
     }
     :napping => @runtime.sleep(@worker)
     :growing_a_list => {
@@ -56,9 +54,9 @@ fn drop_a_list(edit runtime: Runtime, id: TaskId) -> List<Object> {
   names
 }
 
-fn phase_limit(phase: Phase, task_count: Int) -> Int {
+fn phase_limit(phase: Phase) -> Int {
   // Every task but the worker has ended.
-  handshake = task_count + variable_count + 5
+  handshake = variable_count + 6
   match phase {
     :tracing => handshake + capacity * field_count
     :quiet => handshake + capacity
@@ -87,7 +85,7 @@ fn check_phase_limits(patience: Patience?, turns_per_step: Int, stall_after: Int
       :finished => break
       :posted(phase) => {
         phases.push(phase)
-        steps_left = phase_limit(phase, crowd.task_count) + (patience else 0)
+        steps_left = phase_limit(phase) + (patience else 0)
       }
       // A wait counts too, since it either uses up patience or is followed by the worker's turn.
       else => steps_left -= 1
