@@ -26,7 +26,10 @@
    whatever the tasks do or fail to do.
 9. Standing in never pauses a task that's ready, changes a variable or loses a write.
 10. A recall gives exactly the object that was named, or is refused and changes no variable and no
-    object.
+    object. It's refused as gone only if that object has been freed or leads to one that has,
+   whatever was recalled or refused before.
+11. However tasks end, the collector never passes over one that owes an answer, and a handshake's
+   length doesn't depend on tasks that ended before it was posted.
 
 ## Other rules
 - A task's variables are the only roots. An object that no task holds or can reach is garbage.
@@ -40,7 +43,9 @@
 - A task that's answering isn't "stopped", since it needs nobody else in order to go on.
 - Only a ready task can sleep or spawn. A task can be ended at any time, and an unfinished write is
   then dropped. Ending it again does nothing.
-- The record of a task that has ended is kept for good, and takes about 80 bytes.
+- The record of a task that has ended is kept for good, and takes about 90 bytes.
+- The collector looks at tasks newest first. It takes no step on one that has ended, even if that
+  was during the handshake.
 - A spawned task needs at least one variable, for its argument. Asking for none is the caller's bug,
   and panics.
 - A task or an object from another runtime is the caller's bug, and isn't detected. The call either

@@ -139,7 +139,8 @@ refused one, they're at most the garbage that it leads to, itself included.
 ## A cycle
 The collector posts each phase, and waits until every task has answered. It answers for those that
 are asleep, and stands in for the rest once its patience is used up. A new task starts in the posted
-phase. Each task writes by the last phase that it answered.
+phase, and one that has ended costs the collector nothing, in steps or in time. Each task writes by
+the last phase that it answered.
 
 | Phase | To answer, a task | A write marks | Then the collector |
 |-|-|-|-|
@@ -286,7 +287,7 @@ garbage it searches. That shows in a report's `longest_search`, and in no interr
 
   | Part | At most |
   |-|-|
-  | Each handshake | variables + 6 for each task, or 1 for one that has ended |
+  | Each handshake | variables + 6 for each task that hasn't ended |
   | Then, in `tracing` | `capacity` × `field_count` |
   | Then, in `quiet` | `capacity` |
 
@@ -350,7 +351,10 @@ Besides the parts that are named above:
 - `run` and `run_collector` do no more than the single steps that they stand for, and
   `run_collector` begins a cycle if none is under way. Only hand-written schedules test that.
 - A new runtime has no patience and no reports, and a refusal in `run` is counted once.
-- The order in which the collector looks at tasks.
+- The order in which the collector looks at tasks, and that one which ended before a phase was
+  posted changes none of that phase's steps (tests/twins.tests).
+- Ending a task, and jumping over those that have ended, take a fixed time
+  (test/short_lived_tasks.stet).
 - An object that's gone stays gone, even if nobody has tried to recall it.
 - Recalling every entry of a list or a ring searches at most twice its length (heap.tests).
 - A report's `longest_search`.

@@ -32,7 +32,8 @@ pub spec fn work_left(collector: Collector, roster: Roster, heap: ObjectHeap) ->
 pub spec fn handshake_left(roster: Roster) -> Int {
   claim result >= 0
 
-  roster.unchecked + roster.tasks.sum(task => turns_to_answer(task, roster.posted))
+  checks = roster.tasks[..roster.unchecked].count(task => task.activity is not :ended)
+  checks + roster.tasks.sum(task => turns_to_answer(task, roster.posted))
 }
 
 // At worst a task begins a write, takes its three steps, marks each variable and answers. Sleeping

@@ -1,5 +1,6 @@
 // All the tasks, and the handshake that brings each of them into the phase that's posted.
 
+import ./gaps { Gaps }
 import ./heap { ObjectHeap }
 import ./phase { Notice }
 import ./task { Operation, Task }
@@ -19,22 +20,20 @@ pub type Check = answered | awaited | helped | stood_in
 pub type Roster {
   pub readonly posted: Notice,
   pub readonly tasks: List<Task> = [],
-  // Every task but those that the collector has seen to have ended. It has yet to see an answer
-  // from the first `unchecked` of them, and it works toward the front.
-  pub readonly members: List<TaskId> = [],
+  // The numbers of those that have ended, which the collector jumps over.
+  pub readonly ended: Gaps,
+  // The collector has yet to see an answer from the first `unchecked` tasks, and it works toward
+  // the front.
   pub readonly unchecked: Size = 0,
 }
-  claim @unchecked <= @members.size <= @tasks.size
-  claim every id in @members { id.number < @tasks.size }
+  claim @unchecked <= @tasks.size and @ended.size() == @tasks.size
+  claim every number, task in @tasks { @ended.has(number) == (task.activity is :ended) }
 
-  // No task is left out of a handshake, or passed over while it owes an answer.
-  claim every number, task in @tasks { task.activity is :ended or @members.has(TaskId { number }) }
+  // No task is passed over while it owes an answer, and none is looked at once it has ended.
+  claim every number in @unchecked..@tasks.size { not @tasks[number].owes_answer(@posted) }
+  claim not @ended.has(@unchecked - 1)
 
-  claim every at in @unchecked..@members.size {
-    @members[at].number < @tasks.size and not @tasks[@members[at].number].owes_answer(@posted)
-  }
-
-pub fn Roster.new(posted: Notice) -> Roster { Roster { posted } }
+pub fn Roster.new(posted: Notice) -> Roster { Roster { posted, ended: Gaps() } }
 
 pub fn Roster.task(self, id: TaskId) -> read Task { @tasks[id.number] }
 
@@ -60,7 +59,7 @@ fn Roster.add(edit self, take task: Task) -> TaskId {
 
   id = TaskId { number: @tasks.size }
   @tasks.push(task)
-  @members.push(id)
+  @ended.grow()
   id
 }
 
@@ -74,7 +73,13 @@ pub fn Roster.step(edit self, id: TaskId, edit heap: ObjectHeap) {
 
 pub fn Roster.sleep(edit self, id: TaskId) { @tasks[id.number].sleep() }
 pub fn Roster.wake(edit self, id: TaskId) { @tasks[id.number].wake(@posted) }
-pub fn Roster.end(edit self, id: TaskId) { @tasks[id.number].end() }
+
+pub fn Roster.end(edit self, id: TaskId) {
+  if @task(id).activity is :ended { return }
+  if @unchecked == id.number + 1 { @unchecked = @ended.skip_down(id.number) }
+  @tasks[id.number].end()
+  @ended.add(id.number)
+}
 
 pub fn Roster.have_all_answered(self) -> Bool { @unchecked == 0 }
 
@@ -83,14 +88,14 @@ pub fn Roster.post(edit self, notice: Notice) {
   require @have_all_answered()
 
   @posted = notice
-  @unchecked = @members.size
+  @unchecked = @ended.skip_down(@tasks.size)
 }
 
 // Takes one of the collector's steps in a handshake. Unless it may wait, it stands in.
 pub fn Roster.check_next(edit self, edit heap: ObjectHeap, may_wait: Bool) -> (TaskId, Check) {
   require not @have_all_answered()
 
-  id = @members[@unchecked - 1]
+  id = TaskId { number: @unchecked - 1 }
   edit task = @tasks[id.number]
   if task.owes_answer(@posted) {
     if task.activity is :asleep {
@@ -103,8 +108,6 @@ pub fn Roster.check_next(edit self, edit heap: ObjectHeap, may_wait: Bool) -> (T
     return (id, :stood_in)
   }
 
-  // The member that takes an ended one's place is from further back, and so needs no check.
-  @unchecked -= 1
-  if task.activity is :ended { _ = @members.swap_remove(@unchecked) }
+  @unchecked = @ended.skip_down(id.number)
   (id, :answered)
 }

@@ -30,6 +30,8 @@ type World {
   heap: ObjectHeap,
   roster: Roster,
   collector: Collector,
+  // The tasks that haven't ended, oldest first.
+  members: List<TaskId>,
   // The objects that are still in the heap, but led to one that has been freed.
   broken: List<Slot> = [],
 }
@@ -59,24 +61,22 @@ fn first_world(bounds: Bounds) -> World {
   var roster = Roster(Notice { phase: :quiet, birth_mark: heap.live_mark })
   first = roster.start(bounds.variables[0])
   roster.begin(first, :allocate(0), edit heap)
-  for count in bounds.variables[1..] { _ = roster.spawn(first, 0, count, edit heap) }
-  World { heap, roster, collector: Collector() }
+  var members: List<TaskId> = [first]
+  for count in bounds.variables[1..] { members.push(roster.spawn(first, 0, count, edit heap)) }
+  World { heap, roster, collector: Collector(), members }
 }
 
 fn World.moves(self, bounds: Bounds) -> List<Move> {
   var moves: List<Move> = [:collect(is_patient: true), :collect(is_patient: false)]
   var vacancies = copy bounds.variables
-  for id in @roster.members {
+  for id in @members {
     if vacancies.find(@roster.task(id).variables.size) is some(at) { vacancies.remove(at) }
   }
 
-  // An ended task keeps its place until the collector has seen it go, or there'd be no last state.
-  if @roster.members.size == bounds.variables.size { vacancies.clear() }
   for count in vacancies { moves.push(:start(count)) }
 
-  for id in @roster.members {
+  for id in @members {
     task = @roster.task(id)
-    if task.status() == :ended { continue }
     if bounds.has_turnover { moves.push(:end(id)) }
     moves.push(if task.status() == :asleep { :wake(id) } else { :step(id) })
     if task.status() != :ready { continue }
@@ -106,9 +106,12 @@ fn World.make(edit self, move: Move) {
     :recall(id, into, slot) => @recall(id, into, slot)
     :sleep(id) => @roster.sleep(id)
     :wake(id) => @roster.wake(id)
-    :end(id) => @roster.end(id)
-    :start(count) => _ = @roster.start(count)
-    :spawn(parent, argument, count) => _ = @roster.spawn(parent, argument, count, edit @heap)
+    :end(id) => {
+      @roster.end(id)
+      @members.retain(member => member != id)
+    }
+    :start(count) => @members.push(@roster.start(count))
+    :spawn(id, argument, count) => @members.push(@roster.spawn(id, argument, count, edit @heap))
   }
 }
 
@@ -183,12 +186,12 @@ fn check_cycles_finish(take world: World, is_patient: Bool) {
   panic("the collector never finished")
 }
 
-// Packs all that can affect what happens next. It leaves out ids, reports, the patience and its
-// count, the fields of freed objects, and which of the two marks means black.
+// Packs all that can affect what happens next. It leaves out ids, ended tasks, reports, the
+// patience and its count, the fields of freed objects, and which of the two marks means black.
 fn World.key(self) -> i128 {
   var key = StateKey { live_mark: @heap.live_mark }
   key.add_notice(@roster.posted)
-  key.add(@roster.unchecked)
+  key.add(@members.count(id => id.number < @roster.unchecked))
   key.add(Int(@collector.is_collecting), width: 1)
   key.add(@collector.last_unswept)
   key.add(if @heap.trace_at == @heap.trace_end { 0 } else { @heap.trace_at }, width: 4)
@@ -210,7 +213,7 @@ fn World.key(self) -> i128 {
     }
   }
 
-  for id in @roster.members { key.add_task(@roster.task(id)) }
+  for id in @members { key.add_task(@roster.task(id)) }
   key.bits
 }
 
@@ -237,7 +240,6 @@ fn StateKey.add_notice(edit self, notice: Notice) {
 
 fn StateKey.add_task(edit self, task: Task) {
   @add(Int(task.status()), width: 3)
-  if task.status() == :ended { return }
   @add_slots(task.variables)
   @add_notice(task.notice)
   @add(task.marked_count)
