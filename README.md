@@ -301,7 +301,8 @@ garbage it searches. That shows in a report's `longest_search`, and in no interr
   5 × (patience + 1 + tasks) + `capacity` × (`field_count` + 1) + 1
 
   That holds from any point in a cycle. Here "patience" is the highest that's set from then on, and
-  "tasks" is variables + 6 for each task that has been started by the time the cycle finishes.
+  "tasks" is variables + 6 for each task that has been started by the time the cycle finishes, other
+  than those that had already ended at that point.
 - Standing in does what the table in "Patience" says. It changes no variable, no reported
   interruption and no other task, and marks at most one object. Each step brings a write nearer its
   end, and the collector stores only in a write's last step (`stands_in_harmlessly`,

@@ -68,58 +68,91 @@ pub fn count_waits(edit runtime: Runtime, schedule: [Move]) -> (Int, Patience?) 
 }
 
 // Follows any schedule from any point to the end of a cycle, for as long as the patience is at most
-// `most`, and counts every step of the collector's. No task has to take a single step.
+// `most`, and counts every step of the collector's. No task has to take a single step, and
+// one that has already ended adds nothing.
 pub fn count_cycle(edit runtime: Runtime, most: Patience, schedule: [Move]) -> Int {
   spec heap = (old runtime).heap
+  spec ended = ended_steps(old runtime)
 
-  claim result <= 5 * (most + 1 + task_steps(runtime)) + heap.capacity * (heap.field_count + 1) + 1
+  claim result
+    <= 5 * (most + 1 + task_steps(runtime) - ended) + heap.capacity * (heap.field_count + 1) + 1
 
   var count = 0
   for move in schedule {
-    invariant count <= most_steps_so_far(runtime, most)
+    invariant ended <= ended_steps(runtime) and count <= most_steps_so_far(runtime, most, ended)
 
     if not (runtime.patience() is some(patience) and patience <= most) { break }
     if move != :collect {
-      make_without_delaying(edit runtime, move, most)
+      make_without_delaying(edit runtime, move)
       continue
     }
 
-    if collect_within(edit runtime, most) { return count + 1 }
+    if collect_within(edit runtime, most, proof_only(Steps { count: ended })) { return count + 1 }
     count += 1
   }
 
   count
 }
 
-fn make_without_delaying(edit runtime: Runtime, move: Move, most: Patience) {
+fn make_without_delaying(edit runtime: Runtime, move: Move) {
   proved require move != :collect
-  claim most_steps_so_far(runtime, most) >= most_steps_so_far(old runtime, most)
+  claim ended_steps(runtime) >= ended_steps(old runtime)
+  claim task_steps(runtime) >= task_steps(old runtime)
+  claim runtime.work_left() <= (old runtime).work_left()
 
+  spec before = runtime.roster.tasks
   make_for_task(edit runtime, move)
-  prove task_steps(runtime) >= task_steps(old runtime)
+  proof keeps_steps(before, runtime.roster.tasks)
+}
+
+proof fn keeps_steps(before: [Task], after: [Task]) {
+  require before.size <= after.size
+  require every number, task in before {
+    after[number].variable_count == task.variable_count
+      and (task.activity is not :ended or after[number].activity is :ended)
+  }
+
+  claim after.sum(task => task.variable_count + 6) >= before.sum(task => task.variable_count + 6)
+  claim after.sum(task => if task.activity is :ended { task.variable_count + 6 } else { 0 })
+    >= before.sum(task => if task.activity is :ended { task.variable_count + 6 } else { 0 })
 }
 
 // Returns whether the cycle ended.
-fn collect_within(edit runtime: Runtime, most: Patience) -> Bool {
+fn collect_within(edit runtime: Runtime, most: Patience, ended: ProofOnly<Steps>) -> Bool {
   proved require runtime.patience() is some(patience) and patience <= most
+  proved require ended.count <= ended_steps(runtime)
   claim task_steps(runtime) == task_steps(old runtime)
-  claim result or most_steps_so_far(runtime, most) > most_steps_so_far(old runtime, most)
+  claim ended_steps(runtime) == ended_steps(old runtime)
+  claim result
+    or most_steps_so_far(runtime, most, ended.count)
+      > most_steps_so_far(old runtime, most, ended.count)
 
   runtime.step_collector() is :finished
 }
 
+spec data Steps { count: Int }
+
 // Six steps for each task that has been started, and one for each of its variables.
 spec fn task_steps(runtime: Runtime) -> Int {
-  claim progress.handshake_left(runtime.roster) <= result
+  claim handshake_limit(runtime) == result - ended_steps(runtime)
 
-  runtime.roster.tasks.size + runtime.roster.tasks.sum(task => task.variable_count + 5)
+  runtime.roster.tasks.sum(task => task.variable_count + 6)
+}
+
+// The same, for just the tasks that have ended.
+spec fn ended_steps(runtime: Runtime) -> Int {
+  runtime.roster.tasks.sum(task => if task.activity is :ended {
+    task.variable_count + 6
+  } else {
+    0
+  })
 }
 
 // The most steps that the cycle can have taken so far: what's allowed for the phases that have been
 // posted, less what the latest of them may still need.
-spec fn most_steps_so_far(runtime: Runtime, most: Int) -> Int {
+spec fn most_steps_so_far(runtime: Runtime, most: Int, ended: Int) -> Int {
   if not runtime.is_collecting() { return 0 }
-  handshake = most + 1 + task_steps(runtime)
+  handshake = most + 1 + task_steps(runtime) - ended
   tracing = runtime.heap.capacity * runtime.heap.field_count
   allowed = match runtime.posted_phase() {
     :recording => handshake

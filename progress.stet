@@ -32,8 +32,11 @@ pub spec fn work_left(collector: Collector, roster: Roster, heap: ObjectHeap) ->
 pub spec fn handshake_left(roster: Roster) -> Int {
   claim result >= 0
 
-  checks = roster.tasks[..roster.unchecked].count(task => task.activity is not :ended)
-  checks + roster.tasks.sum(task => turns_to_answer(task, roster.posted))
+  roster.checks_left() + turns_left(roster)
+}
+
+pub spec fn turns_left(roster: Roster) -> Int {
+  roster.tasks.sum(task => turns_to_answer(task, roster.posted))
 }
 
 // At worst a task begins a write, takes its three steps, marks each variable and answers. Sleeping

@@ -196,6 +196,15 @@ fn make_for_task(edit runtime: Runtime, move: Move) {
   claim runtime.work_left() + turns <= (old runtime).work_left()
 
   make(edit runtime, move)
+  prove runtime.roster.checks_left() <= (old runtime).roster.checks_left()
+  spec has_gained =
+    progress.turns_left(runtime.roster) + turns <= progress.turns_left((old runtime).roster)
+  prove move is not :begin(_, _) or has_gained
+  prove move is not :step(_) or has_gained
+  prove move is not :start(_) or has_gained
+  prove move is not :spawn(_, _, _) or has_gained
+  prove move is not :sleep(_) | :wake(_) or has_gained
+  prove move is not :end(_) or has_gained
 }
 
 // A task that has ended, or that starts later, has no part in this limit.

@@ -33,6 +33,9 @@ pub type Roster {
   claim every number in @unchecked..@tasks.size { not @tasks[number].owes_answer(@posted) }
   claim not @ended.has(@unchecked - 1)
 
+  // Only a new handshake adds to the tasks that the collector has yet to look at.
+  claim every pub method except [post] { @checks_left() <= (old self).checks_left() }
+
 pub fn Roster.new(posted: Notice) -> Roster { Roster { posted, ended: Gaps() } }
 
 pub fn Roster.task(self, id: TaskId) -> read Task { @tasks[id.number] }
@@ -55,7 +58,7 @@ pub fn Roster.spawn(
 // A new task starts in the posted phase and owes no answer, so no stream of new tasks can prolong
 // a handshake.
 fn Roster.add(edit self, take task: Task) -> TaskId {
-  proved require task.notice == @posted
+  proved require task.notice == @posted, task.activity is :ready
 
   id = TaskId { number: @tasks.size }
   @tasks.push(task)
@@ -75,13 +78,22 @@ pub fn Roster.sleep(edit self, id: TaskId) { @tasks[id.number].sleep() }
 pub fn Roster.wake(edit self, id: TaskId) { @tasks[id.number].wake(@posted) }
 
 pub fn Roster.end(edit self, id: TaskId) {
-  if @task(id).activity is :ended { return }
-  if @unchecked == id.number + 1 { @unchecked = @ended.skip_down(id.number) }
+  had_ended = @task(id).activity is :ended
   @tasks[id.number].end()
+  if had_ended { return }
+  if @unchecked == id.number + 1 { @unchecked = @ended.skip_down(id.number) }
   @ended.add(id.number)
 }
 
 pub fn Roster.have_all_answered(self) -> Bool { @unchecked == 0 }
+
+pub spec fn Roster.checks_left(self) -> Int {
+  opaque
+
+  claim 0 <= result <= @tasks.count(task => task.activity is not :ended)
+
+  @tasks[..@unchecked].count(task => task.activity is not :ended)
+}
 
 // Begins a handshake. It touches no task, since each finds the notice at its next safe point.
 pub fn Roster.post(edit self, notice: Notice) {
@@ -94,6 +106,7 @@ pub fn Roster.post(edit self, notice: Notice) {
 // Takes one of the collector's steps in a handshake. Unless it may wait, it stands in.
 pub fn Roster.check_next(edit self, edit heap: ObjectHeap, may_wait: Bool) -> (TaskId, Check) {
   require not @have_all_answered()
+  claim if result.1 == :answered { @checks_left() < (old self).checks_left() }
 
   id = TaskId { number: @unchecked - 1 }
   edit task = @tasks[id.number]
