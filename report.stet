@@ -11,6 +11,8 @@ pub data CycleReport {
   freed: Count,
   // The allocations that were refused for a full heap while the cycle was under way.
   refused: Count,
+  // Those that were refused before it began, since the last cycle finished or the runtime was made.
+  refused_before: Count = 0,
   // The most objects whose fields any one recall looked at. Nobody else could run meanwhile.
   longest_search: Count = 0,
   // The task with the most steps comes first, and in a tie, the one that started first.
