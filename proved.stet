@@ -2,11 +2,11 @@
 
 part contents, garbage, patience, reporting
 
-import ./heap { Link, Object, ObjectHeap, Slot, empty }
+import ./heap { FieldCount, Link, Object, ObjectHeap, Slot, empty }
 import ./onthefly { Operation, Patience, Refusal, Runtime, TaskId }
 import ./phase { Notice }
 import ./progress { answer_steps_left, write_steps_left }
-import ./report { Tally }
+import ./report { CycleReport, Tally }
 import ./safety
 import ./task { Task, Write }
 

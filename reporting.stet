@@ -1,4 +1,4 @@
-// The law that a report counts what really happened. This is only here for its proof.
+// The laws that a report counts what really happened. This is only here for its proofs.
 
 part of proved
 
@@ -47,6 +47,41 @@ spec fn is_tally_of(tally: Tally?, number: Int, id: TaskId, seen: Seen) -> Bool 
     and (counts.freed, counts.refused) == (seen.freed, seen.refused)
     and report.waits_for(counts.runs, id) == seen.waits
     and report.stand_ins_for(counts.runs, id) == seen.stand_ins
+}
+
+// Allocations that were refused for a full heap, between cycles and during them.
+pub data Refusals { before: Int = 0, during: Int = 0 }
+
+// Follows any schedule on a new runtime. It counts the refusals that `begin` gives, and adds up
+// those in every cycle's report. While a cycle is under way, none is missing or counted twice.
+pub fn count_refusals(
+  capacity: u32,
+  field_count: FieldCount,
+  schedule: [Move],
+) -> (Refusals, Refusals)? {
+  claim if result is some((seen, reported)) { seen == reported }
+
+  var runtime = Runtime(capacity, field_count), seen = Refusals {}, reported = Refusals {}
+  for move in schedule {
+    match move {
+      :collect => if runtime.step_collector() == :finished { reported.add(runtime.last_report()) }
+      :begin(task, operation) => runtime.begin(task, operation) catch refusal {
+        if refusal == :heap_full {
+          if runtime.is_collecting() { seen.during += 1 } else { seen.before += 1 }
+        }
+      }
+      else => make(edit runtime, move)
+    }
+  }
+
+  if not runtime.is_collecting() { return none }
+  reported.add(runtime.current_report())
+  (seen, reported)
+}
+
+fn Refusals.add(edit self, cycle: CycleReport?) {
+  @before += cycle?.refused_before else 0
+  @during += cycle?.refused else 0
 }
 
 // Between cycles too, only the collector replaces the last report.

@@ -36,7 +36,10 @@ type World {
   cycle_count: Int = 0,
   cycle_steps: List<CollectorStep> = [],
   refused: Int = 0,
+  refused_before: Int = 0,
   longest_search: Int = 0,
+  // The refusals since the last cycle finished, if no other has begun.
+  refused_since: Int = 0,
   last_report: CycleReport? = none,
   every_id: List<TaskId>,
 }
@@ -60,6 +63,7 @@ fn World.report(self) -> CycleReport {
     number: @cycle_count,
     freed,
     refused: @refused,
+    refused_before: @refused_before,
     longest_search: @longest_search,
     holdups,
   }
@@ -130,6 +134,7 @@ fn World.step_collector(edit self) {
     @cycle_count += 1
     @cycle_steps = []
     @refused = 0
+    @refused_before = replace(edit @refused_since, 0)
     @longest_search = 0
   }
 
@@ -209,6 +214,7 @@ fn World.begin(edit self, at: Int, operation: Operation) {
     }
 
     if refusal == :heap_full and @runtime.is_collecting() { @refused += 1 }
+    if refusal == :heap_full and not @runtime.is_collecting() { @refused_since += 1 }
     if refusal is :gone(_) and @runtime.current_report() is some(report) {
       // A search that's refused may stop early.
       expect @longest_search <= report.longest_search <= max(@longest_search, unswept)
