@@ -30,6 +30,8 @@
    whatever was recalled or refused before.
 11. However tasks end, the collector never passes over one that owes an answer, and a handshake's
    length doesn't depend on tasks that ended before it was posted.
+12. Once the next cycle has begun, every allocation refused for a full heap has been counted in
+   exactly one cycle's report, once.
 
 ## Other rules
 - A task's variables are the only roots. An object that no task holds or can reach is garbage.
@@ -75,7 +77,7 @@
 ### Reports
 - There's a report of the cycle under way and one of the last that finished, and no others are kept.
 - A cycle is under way from the step that posts `recording` to the step that finishes it. An
-  allocation that's refused between two cycles is in no report.
+  allocation that's refused between two cycles is in no report until the next begins.
 - A recall's search counts an object once it has looked at any of its fields. A recall of a freed
   object, or of one that the sweep would keep, searches nothing.
 - A report lists each task that was waited or stood in for, even if it has ended. The largest sum of

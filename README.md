@@ -193,6 +193,9 @@ between `begin` and `step`.
 without a patience. Each lists the tasks that the collector waited or stood in for, with the most
 steps first. No older reports are kept.
 
+A report also counts the allocations that were refused for a full heap: `refused` during its cycle,
+and `refused_before` since the previous cycle finished, or since the runtime was made.
+
 ```stet
 import local/onthefly { Runtime }
 
@@ -223,8 +226,12 @@ Run your real load, and read the reports. If no cycle finishes, `current_report`
 1. While `refused` is above 0 and the first task has many waits, lower the patience.
 2. If tasks that aren't slow show steps of standing in, it's lower than it needs to be. That does
    them no harm, but the collector is doing their work, and they clutter the report.
-3. Choose a value well inside those two bounds. If allocations are refused even at 0, waiting isn't
-   the cause, and you need a larger heap or more steps for the collector.
+3. Choose a value well inside those two bounds. If `refused` is above 0 even with a patience of 0,
+   waiting isn't the cause, and you need a larger heap or more steps for the collector.
+4. If `refused_before` is above 0, the heap was full while the collector was resting, and it waits
+   for nobody then. So don't lower the patience for that count. Begin each cycle sooner, such as
+   when `object_count` passes half the capacity, or use a larger heap. If you choose to run a cycle
+   only once an allocation has been refused, expect 1 in each report.
 
 Here's the heap above, with the fifth task stepping every 1,000 ticks. The last three columns are
 from the last finished report, in which the fifth task always comes first.
@@ -313,7 +320,10 @@ garbage it searches. That shows in a report's `longest_search`, and in no interr
   than the last's. It counts exactly the frees, waits and stand-ins that `step_collector` returned
   during the cycle, and the times that `begin` failed with `:heap_full`. It becomes the last report
   as the cycle finishes (`count_for_report`, `keeps_last_report`).
-- It lists each task that was waited or stood in for, once, and no other. The largest sum comes
+- While a cycle is under way, the `refused` counts of its report and all earlier ones add up to the
+  times that `begin` has failed with `:heap_full` during a cycle, and their `refused_before` counts
+  to the times that it has outside one (`count_refusals`). So each is in just one report, once.
+- A report lists each task that was waited or stood in for, once, and no other. The largest sum comes
   first, and ties go to the task that started first (`current_report`, `last_report`).
 
 **Each task**

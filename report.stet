@@ -28,6 +28,7 @@ pub type Tally {
   pub readonly number: Count,
   pub readonly freed: Count = 0,
   pub readonly refused: Count = 0,
+  pub readonly refused_before: Count,
   pub readonly longest_search: Count = 0,
   // One for each run of steps on the same task. The collector stays with a task until it has
   // answered, so a task has at most one in each handshake.
@@ -58,7 +59,7 @@ spec fn comes_before(first: Holdup, second: Holdup) -> Bool {
 pub spec fn Tally.is_shown_by(self, report: CycleReport) -> Bool {
   holdups = report.holdups
   (report.number, report.freed, report.refused) == (@number, @freed, @refused)
-    and report.longest_search == @longest_search
+    and (report.refused_before, report.longest_search) == (@refused_before, @longest_search)
     and (every holdup in holdups { is_total_of(holdup, @runs) })
     and (every run in @runs {
       any holdup in holdups { holdup.task == run.task }
@@ -98,6 +99,7 @@ pub fn Tally.report(self) -> CycleReport {
     number: @number,
     freed: @freed,
     refused: @refused,
+    refused_before: @refused_before,
     longest_search: @longest_search,
     holdups,
   }
@@ -116,7 +118,12 @@ fn Tally.record_step(edit self, step: CollectorStep) {
   }
 }
 
-pub type Ledger { pub readonly current: Tally? = none, pub readonly last: Tally? = none }
+pub type Ledger {
+  pub readonly current: Tally? = none,
+  pub readonly last: Tally? = none,
+  // Refusals between cycles wait here for the next one's tally.
+  pub readonly refused_at_rest: Count = 0,
+}
 
 pub fn Ledger.new() -> Ledger { Ledger {} }
 
@@ -127,12 +134,19 @@ pub fn Ledger.record_step(edit self, step: CollectorStep) {
     tally.record_step(step)
   } else {
     // The collector was resting, so this step began a cycle.
-    @current = Tally { number: one_more(@last?.number else 0) }
+    @current = Tally {
+      number: one_more(@last?.number else 0),
+      refused_before: replace(edit @refused_at_rest, 0),
+    }
   }
 }
 
 pub fn Ledger.record_full_heap(edit self) {
-  if edit @current is some(tally) { tally.refused = one_more(tally.refused) }
+  if edit @current is some(tally) {
+    tally.refused = one_more(tally.refused)
+  } else {
+    @refused_at_rest = one_more(@refused_at_rest)
+  }
 }
 
 // No recall searches between cycles, since every object is marked then.

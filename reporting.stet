@@ -63,6 +63,15 @@ pub fn count_refusals(
 
   var runtime = Runtime(capacity, field_count), seen = Refusals {}, reported = Refusals {}
   for move in schedule {
+    invariant if runtime.ledger.current is some(tally) {
+      runtime.ledger.refused_at_rest == 0
+        and seen.before == reported.before + tally.refused_before
+        and seen.during == reported.during + tally.refused
+    } else {
+      seen.before == reported.before + runtime.ledger.refused_at_rest
+        and seen.during == reported.during
+    }
+
     match move {
       :collect => if runtime.step_collector() == :finished { reported.add(runtime.last_report()) }
       :begin(task, operation) => runtime.begin(task, operation) catch refusal {
