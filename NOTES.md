@@ -1,14 +1,7 @@
 # Notes
 
 ## Open questions about the spec
-1. **Is it right to refuse a recall of an object that leads to a freed one?** The ticket lets a task
-   recall any object that hasn't been freed. But the sweep frees one object in each step, so it can
-   have freed Y and not yet X, whose field holds Y. Recalling X would break rule 1, which outranks
-   the ticket. So just those recalls are refused as gone, though `is_freed` is still false.
-2. **May a recall's one step do more than a fixed amount of work?** Once tracing has ended, a recall
-   of an object that the cycle didn't find has to look at all the garbage that it leads to. That's
-   one step, as the ticket asks, but it takes time in proportion to that garbage. Refusing all such
-   recalls would take a fixed time, but would also refuse objects that are whole.
+None.
 
 ## Rules that must always hold
 1. An object that a task can reach is never freed, however the steps interleave, including those in
@@ -57,10 +50,12 @@
 - Any ready task can recall any object, in any phase and on a full heap. It takes one step, and the
   object's fields are as they were left.
 - It's refused as gone if the object has been freed, even if a newer one has its room, or if it
-  leads to one that has been. An object that's gone stays gone.
+  leads to one that has been. No other object is gone, and one that's gone stays gone.
+- One recall during the sweep may take time in proportion to the garbage that it leads to.
 - A task that isn't ready, and then a variable that doesn't exist, are refused first. Accepted or
   refused, a ready task then looks for a handshake. A refusal as gone isn't counted in a report.
-- An object that's recalled during a cycle lasts until the next, even if it's dropped at once.
+- An object that's recalled during a cycle lasts until the next, even if it's dropped at once. So a
+  busy cache can keep the heap full.
 
 ### Patience
 - A patience is a whole number from 0 up, or none, as it is at first. A change applies from the
