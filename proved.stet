@@ -167,6 +167,10 @@ pub fn count_delay(edit runtime: Runtime, id: TaskId, schedule: [Move]) -> (Int,
       or move == :end(id)
       or move == :collect
       or runtime.roster.tasks[id.number] == before
+    spec left = answer_steps_left(runtime.roster.tasks[id.number])
+    prove move != :collect or left <= answer_steps_left(before)
+    prove move != :end(id) or left == 0
+    prove move != :step(id) or left + Int(status == :answering) <= answer_steps_left(before)
   }
 
   (write_steps, answer_steps)
