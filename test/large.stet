@@ -40,7 +40,8 @@ fn long_list() {
 }
 
 // Recalls each object of a list that nothing holds. Then it drops the list again, and recalls all
-// of it at once as the sweep is about to begin, which is the most that one step can have to do.
+// of it at once as the sweep is about to begin. Last, it drops the list as a ring, and recalls it
+// once the sweep has freed the far end. Those two are the most that one step can have to do.
 fn recalled_list() {
   var runtime = Runtime(capacity: object_count, field_count: 2), names = List<Object>()
   id = runtime.start(2)
@@ -62,6 +63,17 @@ fn recalled_list() {
 
   collect(edit runtime)
   if runtime.object_count() != object_count { panic("part of the recalled list was freed") }
+
+  runtime.run(id, :recall(1, names[0]))
+  runtime.run(id, :store(object: 1, field: 0, from: 0))
+  for variable in 0..2 { runtime.run(id, :clear(variable)) }
+  while runtime.step_collector() is not :freed(_) { runtime.catch_up(id) }
+  timed("object that a refused recall searches", object_count, () => {
+    runtime.run(id, :recall(0, names[object_count - 2])) catch :gone(_) { return }
+    panic("a broken ring was recalled")
+  })
+
+  if runtime.current_report()?.longest_search != object_count - 1 { panic("the search was missed") }
 }
 
 fn many_tasks() {
