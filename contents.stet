@@ -110,6 +110,7 @@ pub fn repeats_refusal_at_once(
 
   refusal = try_recall(edit runtime, first.0, first.1, name)
   for move in schedule {
+    // The slot's numbers only rise, and a gone mark lasts until its object is freed.
     invariant name.slot < runtime.heap.marks.size and name.number <= runtime.heap.numbers[name.slot]
     invariant refusal != :gone(name) or runtime.heap.is_known_gone(name)
 

@@ -201,6 +201,8 @@ fn make_for_task(edit runtime: Runtime, move: Move) {
 
   make(edit runtime, move)
   prove runtime.roster.checks_left() <= (old runtime).roster.checks_left()
+
+  // The prover needs the moves one at a time.
   spec has_gained =
     progress.turns_left(runtime.roster) + turns <= progress.turns_left((old runtime).roster)
   prove move is not :begin(_, _) or has_gained
@@ -235,7 +237,10 @@ pub fn count_handshake(edit runtime: Runtime, schedule: [Move]) -> Int {
 
     if runtime.roster.have_all_answered() { break }
     if move == :collect {
+      spec before = runtime
       if runtime.step_collector() is not :waiting_for(_) { count += 1 }
+      prove runtime.roster.posted == before.roster.posted
+        and runtime.collector.last_unswept == before.collector.last_unswept
     } else {
       if is_awaited_turn(runtime, move) { count += 1 }
       make_for_task(edit runtime, move)
