@@ -20,11 +20,11 @@ None.
 9. Standing in never pauses a task that's ready, changes a variable or loses a write.
 10. A recall gives exactly the object that was named, or is refused and changes no variable and no
     object. It's refused as gone only if that object has been freed or leads to one that has,
-   whatever was recalled or refused before.
+    whatever was recalled or refused before.
 11. However tasks end, the collector never passes over one that owes an answer, and a handshake's
-   length doesn't depend on tasks that ended before it was posted.
+    length doesn't depend on tasks that ended before it was posted.
 12. Once the next cycle has begun, every allocation refused for a full heap has been counted in
-   exactly one cycle's report, once.
+    exactly one cycle's report, once.
 
 ## Other rules
 - A task's variables are the only roots. An object that no task holds or can reach is garbage.

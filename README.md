@@ -323,8 +323,8 @@ garbage it searches. That shows in a report's `longest_search`, and in no interr
 - While a cycle is under way, the `refused` counts of its report and all earlier ones add up to the
   times that `begin` has failed with `:heap_full` during a cycle, and their `refused_before` counts
   to the times that it has outside one (`count_refusals`). So each is in just one report, once.
-- A report lists each task that was waited or stood in for, once, and no other. The largest sum comes
-  first, and ties go to the task that started first (`current_report`, `last_report`).
+- A report lists each task that was waited or stood in for, once, and no other. The largest sum
+  comes first, and ties go to the task that started first (`current_report`, `last_report`).
 
 **Each task**
 - Neither the collector nor another task can pause a task that's ready, or change one that's awake
@@ -379,7 +379,7 @@ Tests also check the proved rules, apart from the proofs:
 - Tasks that never let up, or that stall for good, run against the limits on each phase
   (tests/churn.tests).
 - Every state of some small runtimes is visited, with up to three tasks or three objects: about
-  8 million by test/every_schedule.stet, and 108 million by slow/every_schedule.stet. The collector
+  7 million by test/every_schedule.stet, and 107 million by slow/every_schedule.stet. The collector
   both waits and stands in wherever it can. In each state, no reachable object has been freed, and
   cycles finish if only the collector and the awaited task go on from there, or the collector alone
   with a patience of 0.
@@ -387,4 +387,5 @@ Tests also check the proved rules, apart from the proofs:
 test/large.stet runs 20 million objects and a million tasks. On one machine an operation took 7 ns,
 and a cycle took 5 ns for each object that it kept, 4 ns for each that it freed, and 60 ns for each
 task, or 70 if it stood in for them all. Reading a report took 200 ns for each task in it. A recall
-took 7 ns, and during the sweep 100 ns for each object that it saved, or 2 s for all 20 million.
+took 7 ns, and during the sweep 100 ns for each object that it searched, or 2 s for all 20 million.
+test/dropped_cache.stet has each entry of a list or a ring of 200,000 refused, which took 20 ms.
