@@ -140,3 +140,36 @@ test "a task that ends during a handshake hides no other, and its record can sti
   collect(edit runtime)
   expect last_holdups(runtime) == [(c, 5, 0), (a, 1, 0)]
 }
+
+test "a task that ends partway through a write stores nothing, but what it marked lasts a cycle" {
+  (steps, has_stored, freed_in_each) =
+    each((0, false, [1, 0]), (1, false, [1, 0]), (2, false, [0, 1]), (3, true, [0, 0]))
+  var runtime = Runtime(capacity: 10, field_count: 1)
+  a = runtime.start(2)
+  _ = allocate(edit runtime, a, 0)
+  y = allocate(edit runtime, a, 1)
+  b = runtime.spawn(a, argument: 0, variable_count: 2)
+  expect runtime.step_collector() == :posted(:recording)
+  runtime.catch_up(a)
+  runtime.begin(a, :store(object: 0, field: 0, from: 1))
+  for _ in 0..steps { runtime.step(a) }
+  runtime.end(a)
+
+  runtime.run(b, :load(into: 1, object: 0, field: 0))
+  expect runtime.object_in(b, 1) == if has_stored { y } else { none }
+  for freed in freed_in_each {
+    collect(edit runtime)
+    expect runtime.last_report()?.freed == freed
+  }
+
+  expect runtime.is_freed(y) == not has_stored
+}
+
+test "tasks that end without answering take no step and aren't reported, even if ended twice" {
+  var runtime = Runtime(capacity: 10, field_count: 1)
+  ids = List.filled_by(1000, _ => runtime.start(1))
+  expect runtime.step_collector() == :posted(:recording)
+  for id in ids + ids { runtime.end(id) }
+  expect 1 + collect_alone(edit runtime).size == 6
+  expect last_holdups(runtime) == []
+}

@@ -253,3 +253,54 @@ test "a refusal doesn't count against what the object leads to, or what later ta
     expect runtime.object_in(id, 1) == name
   }
 }
+
+fn freed_and_searched(runtime: Runtime) -> (Int, Int) {
+  report = runtime.last_report() else panic("no cycle has finished")
+  (report.freed, report.longest_search)
+}
+
+test "a search counts an object once however it's reached, and there's none until tracing ends" {
+  (phase, searched) = each((Phase.quiet, 4), (Phase.tracing, 0))
+  var runtime = Runtime(capacity: 10, field_count: 2)
+  id = runtime.start(4)
+  names = List.filled_by(4, variable => allocate(edit runtime, id, variable))
+  (w, x, y, z) = (0, 1, 2, 3)
+  for (object, field, from) in [(w, 0, x), (w, 1, y), (x, 0, z), (y, 0, z), (z, 0, w)] {
+    runtime.run(id, :store(object, field, from))
+  }
+
+  for variable in 0..4 { runtime.run(id, :clear(variable)) }
+  advance_to(edit runtime, phase)
+  runtime.run(id, :recall(0, names[w]))
+  runtime.run(id, :clear(0))
+  collect(edit runtime)
+  expect freed_and_searched(runtime) == (0, searched)
+  collect(edit runtime)
+  expect freed_and_searched(runtime) == (4, 0)
+}
+
+test "a search finds a freed object that's near before it follows a long list" {
+  var runtime = Runtime(capacity: 102, field_count: 2)
+  id = runtime.start(3)
+  for _ in 0..100 {
+    runtime.run(id, :allocate(1))
+    runtime.run(id, :store(object: 1, field: 0, from: 0))
+    runtime.run(id, :assign(into: 0, from: 1))
+  }
+
+  newest = runtime.object_in(id, 0) else panic("the list is empty")
+  (x, y) = (allocate(edit runtime, id, 1), allocate(edit runtime, id, 2))
+  field_of_y = each(0, 1)
+  runtime.run(id, :store(object: 1, field: 1 - field_of_y, from: 0))
+  runtime.run(id, :store(object: 1, field: field_of_y, from: 2))
+  for variable in 0..3 { runtime.run(id, :clear(variable)) }
+  sweep_until_freed(edit runtime, y)
+  expect runtime.object_count() == 101
+
+  expect runtime.run(id, :recall(0, x)) fails :gone(x)
+  expect runtime.current_report()?.longest_search == 1
+  runtime.run(id, :recall(0, newest))
+  expect runtime.current_report()?.longest_search == 100
+  collect(edit runtime)
+  expect freed_and_searched(runtime) == (2, 100) and runtime.is_freed(x)
+}
