@@ -93,6 +93,15 @@ pub spec fn ObjectHeap.has_same_white_objects(self, before: ObjectHeap) -> Bool 
     }
 }
 
+// Whether the only change from `before` is what a refused recall notes about its search.
+pub spec fn ObjectHeap.has_only_searched(self, before: ObjectHeap) -> Bool {
+  identical(self, ObjectHeap { ..before, marks: @marks, last_search: @last_search })
+    and @marks.size == before.marks.size
+    and every slot, mark in before.marks {
+      @marks[slot] == mark or (@marks[slot] == :gone and mark != :vacant and mark != @live_mark)
+    }
+}
+
 spec fn ObjectHeap.is_whole_within(self, group: [Slot], link: Link) -> Bool {
   not @is_broken(link) and (@is_marked(@target(link)) or group.has(@target(link)))
 }

@@ -1,0 +1,204 @@
+// Getting an object back by its name.
+
+part of heap
+
+// Keeps a named object through this cycle and returns its slot, or returns none if it's gone.
+// Nothing may refer to it, so the collector wouldn't find it unless it was marked here.
+pub fn ObjectHeap.recall(edit self, object: Object, will_trace: Bool) -> Slot? {
+  spec is_sound = (old self).has_sound_marks(will_trace)
+
+  claim if is_sound { (result is none) == (old self).is_gone(object, will_trace) }
+  claim if is_sound { @has_sound_marks(will_trace) } by { stays_gone(old self, self) }
+  claim if result is none {
+    @has_only_searched(old self)
+  } else {
+    result == object.slot and @is_marked(object.slot)
+  }
+
+  // A refusal is remembered, and then needs no search.
+  claim if result is none { @is_known_gone(object) }
+  claim if (old self).is_known_gone(object) { result is none and @last_search == 0 }
+  claim if is_sound {
+    every slot: Slot { (old @marks).get(slot) != :gone or @marks.get(slot) == :gone }
+  }
+
+  claim every slot: Slot { @has(slot) == (old self).has(slot) }
+  claim @marks.count(mark => mark == :vacant) == (old @marks).count(mark => mark == :vacant)
+  claim every link: Link { @target(link) == (old self).target(link) }
+
+  // It marks only what the object leads to.
+  claim every slot: Slot {
+    if slot < @marks.size and @marks[slot] != (old @marks)[slot] {
+      (result is none or @is_marked(slot)) and (old self).leads_to(object.slot, slot)
+    }
+  }
+
+  // What it marks is either left to be traced, or is whole and refers only to marked objects.
+  claim every link: Link {
+    if will_trace {
+      @is_traced(link) == (old self).is_traced(link)
+    } else if @is_marked(link.slot) and not (old self).is_marked(link.slot) {
+      @is_marked(@target(link)) and not (old self).is_broken(link)
+    }
+  }
+
+  @last_search = 0
+  proof stays_gone(old self, self)
+  proof leads_to_same(old self, self, object.slot)
+  if @is_known_gone(object) { return none }
+  if will_trace {
+    proof leads_to_itself(old self, object.slot)
+    @mark(object.slot)
+  } else if @marks[object.slot] != @live_mark {
+    (searched, is_whole) = @search_from(object.slot)
+    @last_search = searched.size
+    proof stays_gone(old self, self)
+    if not is_whole {
+      @mark_gone(searched)
+      return none
+    }
+
+    // The sweep would free all that it leads to, so those turn black together. Doing so in one
+    // step holds up no other task's work, since none can reach a white object any more.
+    @blacken(searched)
+  } else {
+    proof stays_in_group(old self, object.slot, [])
+  }
+
+  object.slot
+}
+
+fn ObjectHeap.blacken(edit self, slots: [Slot]) {
+  proved require every slot in slots { @has(slot) }
+  claim @marks.size == old @marks.size
+  claim every slot: Slot {
+    if slot < @marks.size {
+      @marks[slot] == if slots.has(slot) { @live_mark } else { (old @marks)[slot] }
+    }
+  }
+
+  claim @marks.count(mark => mark == :vacant) == (old @marks).count(mark => mark == :vacant)
+  claim @marks.count_of(@live_mark) >= (old @marks).count_of(@live_mark)
+  claim every link: Link { @target(link) == (old self).target(link) }
+
+  for at, slot in slots {
+    invariant every each: Slot {
+      if each < @marks.size {
+        @marks[each] == if slots[..at].has(each) { @live_mark } else { (old @marks)[each] }
+      }
+    }
+
+    @marks[slot] = @live_mark
+  }
+}
+
+// Goes back over a search that failed, and marks each object that refers to a lost one. An object
+// was searched after the one that it was found through, so that covers the whole way from the root.
+// The others may be whole, and are left as they are.
+fn ObjectHeap.mark_gone(edit self, searched: [Slot]) {
+  proved require every slot in searched { @has(slot) and not @is_marked(slot) }
+  proved require @is_way_to_lost(searched)
+  claim terminates
+  claim @marks.get(searched[0]) == :gone
+  claim @has_only_searched(old self)
+  claim every slot, mark in old @marks { @marks[slot] == mark or searched.has(Slot(slot)) }
+  claim @marks.count(mark => mark == :vacant) == (old @marks).count(mark => mark == :vacant)
+  claim @marks.count_of(@live_mark) == (old @marks).count_of(@live_mark)
+  claim every link: Link { @target(link) == (old self).target(link) }
+  claim @keeps_gone_marks_true(old self)
+
+  for at, slot in reverse searched {
+    invariant @has_only_searched(old self)
+    invariant every each, mark in old @marks { @marks[each] == mark or searched.has(Slot(each)) }
+    invariant every link: Link { @target(link) == (old self).target(link) }
+    invariant @keeps_gone_marks_true(old self)
+    invariant @marks[searched[0]] == :gone
+      or any link: Link { searched[..at].has(link.slot) and @is_lost_at(link) }
+
+    spec before = self
+    if @refers_to_lost(slot) {
+      @marks[slot] = :gone
+      proof stays_gone(before, self)
+    }
+  }
+}
+
+fn ObjectHeap.refers_to_lost(self, slot: Slot) -> Bool {
+  proved require @has(slot), not @is_marked(slot)
+  claim terminates
+  claim result or every field: Size { not @is_lost_at(Link { slot, field }) }
+  claim if result and @are_gone_marks_true() { @leads_to_freed(slot) }
+
+  for field in 0..@field_count {
+    invariant every earlier: Size {
+      earlier >= field or not @is_lost_at(Link { slot, field: earlier })
+    }
+
+    target = @load(slot, field)
+    prove target == @target(Link { slot, field })
+    proof leads_back(self, Link { slot, field })
+    if @is_lost(target) { return true }
+  }
+
+  false
+}
+
+// Searches a white object and all the others that it leads to, nearest first, and stops early if
+// any is lost. Returns those whose fields it looked at, and whether all are whole. Going deepest
+// first could follow a doubly linked list to its far end on every recall.
+fn ObjectHeap.search_from(self, root: Slot) -> (List<Slot>, Bool) {
+  proved require @has(root), not @is_marked(root)
+  claim terminates
+  claim if @are_gone_marks_true() { result.1 != @leads_to_freed(root) }
+  claim result.0.first() == root
+  claim every slot in result.0 {
+    @has(slot) and not @is_marked(slot) and @leads_to(root, slot)
+  }
+
+  claim if result.1 {
+    (every slot in result.0 { not @leads_to_freed(slot) }) and every link: Link {
+      if result.0.has(link.slot) { @is_whole_within(result.0, link) }
+    }
+  } else {
+    @is_way_to_lost(result.0)
+  }
+
+  proof leads_to_itself(self, root)
+  var found = Set.of([root]), done = 0
+  while done < found.size {
+    invariant @has_searched(root, found, done, 0)
+    invariant found.key_at(0) == root and @is_found_in_order(found.keys())
+    decreases @marks.size - done
+
+    proof pigeonhole_in_range(found.keys(), each => Int(each), 0, @marks.size)
+    slot = found.key_at(done)
+    for field in 0..@field_count {
+      invariant found.position(slot) == done and @has_searched(root, found, done, field)
+      invariant found.key_at(0) == root and @is_found_in_order(found.keys())
+
+      target = @load(slot, field)
+      proof leads_on(self, root, Link { slot, field })
+      proof leads_through(self, root, target)
+      if @is_lost(target) { return (found.keys()[..=done], false) }
+      if @marks[target] != @live_mark { found.add(target) }
+    }
+
+    done += 1
+  }
+
+  prove every slot in found { not @leads_to_freed(slot) } by {
+    stays_in_group(self, slot, found.keys())
+  }
+
+  (found.into_list(), true)
+}
+
+// Whether a recall can tell that an object is gone without a search.
+pub fn ObjectHeap.is_known_gone(self, object: Object) -> Bool {
+  @is_freed(object) or @marks[object.slot] == :gone
+}
+
+// If a white object refers to such a slot, what was there has been freed or is known to be gone.
+fn ObjectHeap.is_lost(self, slot: Slot) -> Bool {
+  @marks[slot] is :vacant | :gone or @numbers[slot] > @count_before_sweep
+}
