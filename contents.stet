@@ -62,7 +62,7 @@ spec fn is_about_to_store(task: Task, link: Link) -> Bool {
 }
 
 // A field is broken from just the move that frees its object, whatever then takes that slot. So a
-// recall isn't refused for an object that's whole, and never passes off a newer object as an old
+// recall isn't refused for an object that isn't gone, and never passes off a newer object as an old
 // one.
 pub fn tells_broken_fields(edit runtime: Runtime, move: Move, link: Link) {
   spec before = (old runtime).heap

@@ -15,7 +15,7 @@ pub const empty: Slot = 0
 
 pub type FieldCount = Int where 1 <= it <= 0xffff_ffff
 
-// `gone` is a kind of white. It notes that a recall found the object to lead to a freed one, so
+// `gone` is a kind of white. It notes that a recall found the object to be gone (recall.stet), so
 // that none has to search it again. The sweep is sure to free it, which also clears the note.
 pub type Mark = vacant | even | odd | gone
 

@@ -54,7 +54,7 @@ pub fn keeps_what_is_reachable(edit runtime: Runtime, move: Move, root: Slot, pa
     (old runtime).heap.has(reached) and not runtime.is_freed((old runtime).heap.object_at(reached))
   }
 
-  // Nor does a recall bring within reach an object that has lost one that it referred to.
+  // Nor does a recall bring within reach an object with a broken field.
   claim if is_root(old runtime, root) {
     every field: Size { not has_broken(runtime, Link { slot: reached, field }) }
   }

@@ -56,7 +56,7 @@ spec fn ObjectHeap.keeps_gone_marks_true(self, before: ObjectHeap) -> Bool {
   if before.are_gone_marks_true() { @are_gone_marks_true() }
 }
 
-spec fn ObjectHeap.is_lost_at(self, link: Link) -> Bool {
+spec fn ObjectHeap.holds_known_gone(self, link: Link) -> Bool {
   @is_broken(link) or @marks.get(@target(link)) == :gone
 }
 
@@ -67,8 +67,8 @@ spec fn ObjectHeap.is_found_in_order(self, slots: [Slot]) -> Bool {
   }
 }
 
-spec fn ObjectHeap.is_way_to_lost(self, slots: [Slot]) -> Bool {
-  @is_found_in_order(slots) and any link: Link { slots.has(link.slot) and @is_lost_at(link) }
+spec fn ObjectHeap.is_way_to_known_gone(self, slots: [Slot]) -> Bool {
+  @is_found_in_order(slots) and any link: Link { slots.has(link.slot) and @holds_known_gone(link) }
 }
 
 pub spec fn ObjectHeap.is_gone(self, object: Object, will_trace: Bool) -> Bool {
@@ -102,7 +102,7 @@ pub spec fn ObjectHeap.has_only_searched(self, before: ObjectHeap) -> Bool {
     }
 }
 
-spec fn ObjectHeap.is_whole_within(self, group: [Slot], link: Link) -> Bool {
+spec fn ObjectHeap.is_unbroken_within(self, group: [Slot], link: Link) -> Bool {
   not @is_broken(link) and (@is_marked(@target(link)) or group.has(@target(link)))
 }
 
@@ -244,7 +244,7 @@ proof fn stays_gone(before: ObjectHeap, after: ObjectHeap) {
 proof fn stays_in_group(heap: ObjectHeap, root: Slot, group: [Slot]) {
   require heap.is_marked(root) or group.has(root)
   require every link: Link {
-    if group.has(link.slot) { heap.is_whole_within(group, link) }
+    if group.has(link.slot) { heap.is_unbroken_within(group, link) }
   }
 
   claim not heap.leads_to_freed(root)

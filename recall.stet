@@ -1,4 +1,13 @@
-// Getting an object back by its name.
+// Getting an object back by its name. Until tracing ends, that only has to mark the object. After
+// that, the sweep may already have freed some of what it leads to, so a recall has to search.
+//
+// The code, the proofs and the tests all use these words:
+// - An object is *freed* once the sweep has taken it, even if a newer one now has its slot.
+// - A field is *broken* if its object is still in the heap, and the one that it held is freed.
+// - An object is *gone* if it's freed, or leads to a broken field (`leads_to_freed`). A recall is
+//   refused for just these objects.
+// - An object is *known gone* if that takes no search to tell. Either it's freed, or an earlier
+//   search found that it's gone and gave it the mark `:gone`.
 
 part of heap
 
@@ -33,7 +42,8 @@ pub fn ObjectHeap.recall(edit self, object: Object, will_trace: Bool) -> Slot? {
     }
   }
 
-  // What it marks is either left to be traced, or is whole and refers only to marked objects.
+  // What it marks is either left to be traced, or refers only to marked objects, by unbroken
+  // fields.
   claim every link: Link {
     if will_trace {
       @is_traced(link) == (old self).is_traced(link)
@@ -92,12 +102,12 @@ fn ObjectHeap.blacken(edit self, slots: [Slot]) {
   }
 }
 
-// Goes back over a search that failed, and marks each object that refers to a lost one. An object
-// was searched after the one that it was found through, so that covers the whole way from the root.
-// The others may be whole, and are left as they are.
+// Goes back over a search that stopped early, and marks each object that refers to one that's known
+// gone. An object was searched after the one that it was found through, so that covers all the way
+// from the root. The others may not be gone, and are left as they are.
 fn ObjectHeap.mark_gone(edit self, searched: [Slot]) {
   proved require every slot in searched { @has(slot) and not @is_marked(slot) }
-  proved require @is_way_to_lost(searched)
+  proved require @is_way_to_known_gone(searched)
   claim terminates
   claim @marks.get(searched[0]) == :gone
   claim @has_only_searched(old self)
@@ -113,39 +123,39 @@ fn ObjectHeap.mark_gone(edit self, searched: [Slot]) {
     invariant every link: Link { @target(link) == (old self).target(link) }
     invariant @keeps_gone_marks_true(old self)
     invariant @marks[searched[0]] == :gone
-      or any link: Link { searched[..at].has(link.slot) and @is_lost_at(link) }
+      or any link: Link { searched[..at].has(link.slot) and @holds_known_gone(link) }
 
     spec before = self
-    if @refers_to_lost(slot) {
+    if @refers_to_known_gone(slot) {
       @marks[slot] = :gone
       proof stays_gone(before, self)
     }
   }
 }
 
-fn ObjectHeap.refers_to_lost(self, slot: Slot) -> Bool {
+fn ObjectHeap.refers_to_known_gone(self, slot: Slot) -> Bool {
   proved require @has(slot), not @is_marked(slot)
   claim terminates
-  claim result or every field: Size { not @is_lost_at(Link { slot, field }) }
+  claim result or every field: Size { not @holds_known_gone(Link { slot, field }) }
   claim if result and @are_gone_marks_true() { @leads_to_freed(slot) }
 
   for field in 0..@field_count {
     invariant every earlier: Size {
-      earlier >= field or not @is_lost_at(Link { slot, field: earlier })
+      earlier >= field or not @holds_known_gone(Link { slot, field: earlier })
     }
 
     target = @load(slot, field)
     prove target == @target(Link { slot, field })
     proof leads_back(self, Link { slot, field })
-    if @is_lost(target) { return true }
+    if @is_known_gone_target(target) { return true }
   }
 
   false
 }
 
 // Searches a white object and all the others that it leads to, nearest first, and stops early if
-// any is lost. Returns those whose fields it looked at, and whether all are whole. Going deepest
-// first could follow a doubly linked list to its far end on every recall.
+// any is known gone. Returns those whose fields it looked at, and whether the root isn't gone.
+// Going deepest first could follow a doubly linked list to its far end on every recall.
 fn ObjectHeap.search_from(self, root: Slot) -> (List<Slot>, Bool) {
   proved require @has(root), not @is_marked(root)
   claim terminates
@@ -157,10 +167,10 @@ fn ObjectHeap.search_from(self, root: Slot) -> (List<Slot>, Bool) {
 
   claim if result.1 {
     (every slot in result.0 { not @leads_to_freed(slot) }) and every link: Link {
-      if result.0.has(link.slot) { @is_whole_within(result.0, link) }
+      if result.0.has(link.slot) { @is_unbroken_within(result.0, link) }
     }
   } else {
-    @is_way_to_lost(result.0)
+    @is_way_to_known_gone(result.0)
   }
 
   proof leads_to_itself(self, root)
@@ -179,7 +189,7 @@ fn ObjectHeap.search_from(self, root: Slot) -> (List<Slot>, Bool) {
       target = @load(slot, field)
       proof leads_on(self, root, Link { slot, field })
       proof leads_through(self, root, target)
-      if @is_lost(target) { return (found.keys()[..=done], false) }
+      if @is_known_gone_target(target) { return (found.keys()[..=done], false) }
       if @marks[target] != @live_mark { found.add(target) }
     }
 
@@ -198,7 +208,8 @@ pub fn ObjectHeap.is_known_gone(self, object: Object) -> Bool {
   @is_freed(object) or @marks[object.slot] == :gone
 }
 
-// If a white object refers to such a slot, what was there has been freed or is known to be gone.
-fn ObjectHeap.is_lost(self, slot: Slot) -> Bool {
+// Whether the object that a white object's field holds is known gone. The field has only a slot and
+// no number, but any object that took the slot during the sweep is newer than the field.
+fn ObjectHeap.is_known_gone_target(self, slot: Slot) -> Bool {
   @marks[slot] is :vacant | :gone or @numbers[slot] > @count_before_sweep
 }

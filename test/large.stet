@@ -70,7 +70,7 @@ fn recalled_list() {
   while runtime.step_collector() is not :freed(_) { runtime.catch_up(id) }
   timed("object that a refused recall searches", object_count, () => {
     runtime.run(id, :recall(0, names[object_count - 2])) catch :gone(_) { return }
-    panic("a broken ring was recalled")
+    panic("a ring that's gone was recalled")
   })
 
   if runtime.current_report()?.longest_search != object_count - 1 { panic("the search was missed") }

@@ -32,8 +32,8 @@ type World {
   collector: Collector,
   // The tasks that haven't ended, oldest first.
   members: List<TaskId>,
-  // The objects that are still in the heap, but led to one that has been freed.
-  broken: List<Slot> = [],
+  // The objects that are gone but still in the heap, since they led to one that has been freed.
+  gone: List<Slot> = [],
 }
 
 // Returns how many states there were.
@@ -116,13 +116,13 @@ fn World.make(edit self, move: Move) {
 }
 
 fn World.recall(edit self, id: TaskId, into: Int, slot: Slot) {
-  is_gone = @heap.marks[slot] == :vacant or @broken.has(slot)
+  is_gone = @heap.marks[slot] == :vacant or @gone.has(slot)
   @roster.begin(id, :recall(into, @heap.object_at(slot)), edit @heap) catch :gone(_) {
-    if not is_gone { panic("a whole object couldn't be recalled") }
+    if not is_gone { panic("an object that isn't gone couldn't be recalled") }
     return
   }
 
-  if is_gone { panic("a freed or broken object was recalled") }
+  if is_gone { panic("an object that's gone was recalled") }
 }
 
 fn World.step_collector(edit self, is_patient: Bool) {
@@ -133,10 +133,10 @@ fn World.step_collector(edit self, is_patient: Bool) {
   step = @collector.step(edit @roster, edit @heap)
   if step is :freed(_) {
     for slot in 1..=@heap.last_slot() {
-      if @slots_from([slot]).has(swept) { @broken.push_unique(slot) }
+      if @slots_from([slot]).has(swept) { @gone.push_unique(slot) }
     }
 
-    @broken.retain(slot => slot != swept)
+    @gone.retain(slot => slot != swept)
   }
 
   if has_laggard and step is not :waiting_for(_) | :helped(_) | :stood_in_for(_) | :checked(_) {
@@ -201,7 +201,7 @@ fn World.key(self) -> i128 {
   for slot in 1..=@heap.last_slot() {
     if @heap.marks[slot] == :vacant { continue }
     key.add_mark(@heap.marks[slot])
-    key.add(Int(@broken.has(slot)), width: 1)
+    key.add(Int(@gone.has(slot)), width: 1)
     key.add(Int(@heap.marks[slot] == :gone), width: 1)
     is_condemned = @roster.posted.phase == :quiet and @heap.marks[slot] != @heap.live_mark
     for field in 0..@heap.field_count {

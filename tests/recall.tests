@@ -183,8 +183,8 @@ test "a ring can be recalled until the sweep frees part of it, and then none of 
   }
 
   for variable in 0..2 { runtime.run(id, :clear(variable)) }
-  is_whole = each(false, true)
-  if is_whole {
+  is_in_time = each(false, true)
+  if is_in_time {
     advance_to(edit runtime, :quiet)
     runtime.run(id, :recall(0, each(ring)))
   } else {
@@ -195,7 +195,7 @@ test "a ring can be recalled until the sweep frees part of it, and then none of 
   }
 
   collect(edit runtime)
-  expect runtime.object_count() == if is_whole { ring.size } else { 0 }
+  expect runtime.object_count() == if is_in_time { ring.size } else { 0 }
 }
 
 test "a report gives the most objects that one recall saved from the sweep" {
