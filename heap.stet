@@ -41,7 +41,8 @@ pub type ObjectHeap {
   pub readonly allocation_count: Int = 0,
   // What that count was when tracing last ended. A white object can't refer to any later one.
   pub readonly count_before_sweep: Int = 0,
-  // How many objects had their fields looked at by the latest recall.
+  // How many objects had their fields looked at by the latest recall, for Runtime.begin to report.
+  // It can't be returned, since a recall may fail with a Refusal, which has no place for it.
   pub readonly last_search: Size = 0,
   pub readonly vacant_slots: List<Slot> = [],
   pub readonly gray: List<Slot> = [],

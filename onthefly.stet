@@ -172,12 +172,27 @@ pub fn Runtime.begin(edit self, id: TaskId, operation: Operation) fails Refusal 
   }
 
   @roster.begin(id, operation, edit @heap) catch refusal {
-    if refusal == :heap_full { @ledger.record_full_heap() }
-    if refusal is :gone(_) { @ledger.record_search(@heap.last_search) }
+    record_outcome(edit @ledger, operation, refusal, @heap)
     fail refusal
   }
 
-  if operation is :recall(_, _) { @ledger.record_search(@heap.last_search) }
+  record_outcome(edit @ledger, operation, none, @heap)
+}
+
+// Adds an operation to the reports. This is inline so that one which adds nothing costs nothing.
+inline fn record_outcome(
+  edit ledger: Ledger,
+  operation: Operation,
+  refusal: Refusal?,
+  objects: ObjectHeap,
+) {
+  if refusal == :heap_full { ledger.record_full_heap() }
+
+  // A recall that's refused for any other reason never got to the heap, so `last_search` would be
+  // an earlier one's.
+  if operation is :recall(_, _) and refusal is none | some(:gone(_)) {
+    ledger.record_search(objects.last_search)
+  }
 }
 
 // Has a task take one step of its write or its answer. A ready task only looks for a handshake,

@@ -60,17 +60,17 @@ pub fn ObjectHeap.recall(edit self, object: Object, will_trace: Bool) -> Slot? {
     proof leads_to_itself(old self, object.slot)
     @mark(object.slot)
   } else if @marks[object.slot] != @live_mark {
-    (searched, is_whole) = @search_from(object.slot)
-    @last_search = searched.size
+    search = @search_from(object.slot)
+    @last_search = search.slots.size
     proof stays_gone(old self, self)
-    if not is_whole {
-      @mark_gone(searched)
+    if search.is_gone {
+      @mark_gone(search.slots)
       return none
     }
 
     // The sweep would free all that it leads to, so those turn black together. Doing so in one
     // step holds up no other task's work, since none can reach a white object any more.
-    @blacken(searched)
+    @blacken(search.slots)
   } else {
     proof stays_in_group(old self, object.slot, [])
   }
@@ -153,24 +153,27 @@ fn ObjectHeap.refers_to_known_gone(self, slot: Slot) -> Bool {
   false
 }
 
+// The objects whose fields a search looked at, in that order, and whether its root is gone.
+data Search { slots: List<Slot>, is_gone: Bool }
+
 // Searches a white object and all the others that it leads to, nearest first, and stops early if
-// any is known gone. Returns those whose fields it looked at, and whether the root isn't gone.
-// Going deepest first could follow a doubly linked list to its far end on every recall.
-fn ObjectHeap.search_from(self, root: Slot) -> (List<Slot>, Bool) {
+// any is known gone. Going deepest first could follow a doubly linked list to its far end on every
+// recall.
+fn ObjectHeap.search_from(self, root: Slot) -> Search {
   proved require @has(root), not @is_marked(root)
   claim terminates
-  claim if @are_gone_marks_true() { result.1 != @leads_to_freed(root) }
-  claim result.0.first() == root
-  claim every slot in result.0 {
+  claim if @are_gone_marks_true() { result.is_gone == @leads_to_freed(root) }
+  claim result.slots.first() == root
+  claim every slot in result.slots {
     @has(slot) and not @is_marked(slot) and @leads_to(root, slot)
   }
 
-  claim if result.1 {
-    (every slot in result.0 { not @leads_to_freed(slot) }) and every link: Link {
-      if result.0.has(link.slot) { @is_unbroken_within(result.0, link) }
-    }
+  claim if result.is_gone {
+    @is_way_to_known_gone(result.slots)
   } else {
-    @is_way_to_known_gone(result.0)
+    (every slot in result.slots { not @leads_to_freed(slot) }) and every link: Link {
+      if result.slots.has(link.slot) { @is_unbroken_within(result.slots, link) }
+    }
   }
 
   proof leads_to_itself(self, root)
@@ -189,7 +192,10 @@ fn ObjectHeap.search_from(self, root: Slot) -> (List<Slot>, Bool) {
       target = @load(slot, field)
       proof leads_on(self, root, Link { slot, field })
       proof leads_through(self, root, target)
-      if @is_known_gone_target(target) { return (found.keys()[..=done], false) }
+      if @is_known_gone_target(target) {
+        return Search { slots: found.keys()[..=done], is_gone: true }
+      }
+
       if @marks[target] != @live_mark { found.add(target) }
     }
 
@@ -200,7 +206,7 @@ fn ObjectHeap.search_from(self, root: Slot) -> (List<Slot>, Bool) {
     stays_in_group(self, slot, found.keys())
   }
 
-  (found.into_list(), true)
+  Search { slots: found.into_list(), is_gone: false }
 }
 
 // Whether a recall can tell that an object is gone without a search.
