@@ -5,7 +5,7 @@ import ./count { Count, one_more }
 import ./heap { Link, Object, ObjectHeap, Slot }
 import ./phase { Notice, Phase, next_phase }
 import ./roster { Roster, TaskId }
-import ./safety
+import ./specs/safety
 
 // What one step of the collector did.
 pub type CollectorStep =

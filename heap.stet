@@ -4,7 +4,7 @@
 // An object is white until it's marked, gray while it waits to have its fields traced, and then
 // black. The meaning of the two marks is swapped for each cycle, so no pass has to clear them.
 
-part reach, recall
+part recall, specs/reach
 
 // Where an object is stored. A slot is used again once its object has been freed.
 pub type Slot = u32
@@ -49,7 +49,7 @@ pub type ObjectHeap {
   // The fields that are left of the object that's being traced, as positions in `fields`.
   pub readonly trace_at: Size = 0,
   pub readonly trace_end: Size = 0,
-  // The heap as it was when tasks were last asked to mark their variables (safety.stet).
+  // The heap as it was when tasks were last asked to mark their variables (specs/safety.stet).
   pub readonly snapshot: ProofOnly<Snapshot> = proof_only(Snapshot { marks: [], fields: [] }),
 }
   claim 1 <= @marks.size <= @capacity + 1 and @numbers.size == @marks.size

@@ -10,10 +10,10 @@ import ./collector { Collector }
 import ./count
 import ./heap { Link, ObjectHeap, Slot, empty }
 import ./phase { Notice }
-import ./progress
 import ./report { Ledger }
 import ./roster { Roster }
-import ./safety
+import ./specs/progress
+import ./specs/safety
 import ./task
 
 pub type Barrier = phase.Barrier

@@ -5,9 +5,9 @@ part contents, garbage, patience, reporting
 import ./heap { FieldCount, Link, Object, ObjectHeap, Slot, empty }
 import ./onthefly { Operation, Patience, Refusal, Runtime, TaskId }
 import ./phase { Notice }
-import ./progress { answer_steps_left, write_steps_left }
 import ./report { CycleReport, Tally }
-import ./safety
+import ./specs/progress { answer_steps_left, write_steps_left }
+import ./specs/safety
 import ./task { Task, Write }
 
 // Everything that a caller can make happen. The Runtime's other calls are loops of these.

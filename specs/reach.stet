@@ -1,5 +1,5 @@
 // What a white object leads to, which decides whether it can be recalled once tracing has ended.
-// None of this runs.
+// recall.stet has the code, and says what broken and gone mean. None of this runs.
 
 part of heap
 

@@ -10,11 +10,11 @@
 // A recall marks its object, and so promises it. Once tracing has ended, it has to mark all that
 // the object leads to. One that's refused marks objects as gone, and no later step can mend those.
 
-import ./collector { Collector }
-import ./heap { Link, Mark, ObjectHeap, Slot, empty }
-import ./phase { Notice, next_phase }
-import ./roster { Roster }
-import ./task { Task, Write }
+import ../collector { Collector }
+import ../heap { Link, Mark, ObjectHeap, Slot, empty }
+import ../phase { Notice, next_phase }
+import ../roster { Roster }
+import ../task { Task, Write }
 
 pub spec fn holds(collector: Collector, roster: Roster, heap: ObjectHeap) -> Bool {
   is_heap_safe(heap, roster.posted)

@@ -3,11 +3,11 @@
 // No move of any task adds to it. Each of the collector's steps takes from it, unless the collector
 // is waiting for a task, and then each turn of that task's does.
 
-import ./collector { Collector }
-import ./heap { ObjectHeap }
-import ./phase { Notice }
-import ./roster { Roster }
-import ./task { Task }
+import ../collector { Collector }
+import ../heap { ObjectHeap }
+import ../phase { Notice }
+import ../roster { Roster }
+import ../task { Task }
 
 pub spec fn posts_left(collector: Collector, posted: Notice) -> Int {
   match posted.phase {
