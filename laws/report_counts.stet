@@ -1,4 +1,4 @@
-// The laws that a report counts what really happened. This is only here for its proofs.
+// The laws that a report counts what really happened. None of this runs.
 
 part of proved
 

@@ -1,5 +1,4 @@
-// The law that a cycle frees whatever was unreachable when it began. This is only here for its
-// proof.
+// The law that a cycle frees whatever was unreachable when it began. None of this runs.
 
 part of proved
 
