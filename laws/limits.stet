@@ -3,6 +3,21 @@
 
 part of proved
 
+// The most that one task can add to a handshake. At worst it takes the 4 steps of a write, marks
+// each variable and takes 1 step to answer, and then the collector takes 1 to check that it has.
+spec fn handshake_steps(task: Task) -> Int { task.variable_count + 6 }
+
+// A task that has ended, or that starts later, has no part in this limit.
+spec fn handshake_limit(runtime: Runtime) -> Int {
+  claim progress.handshake_left(runtime.roster) <= result
+
+  steps_unless_ended(runtime.roster.tasks)
+}
+
+spec fn steps_unless_ended(tasks: [Task]) -> Int {
+  tasks.sum(task => if task.activity is :ended { 0 } else { handshake_steps(task) })
+}
+
 // Whether a move gives a turn to a task that owes an answer. Any operation is a turn, even one that
 // fails, and only a call that the task's status rules out isn't.
 fn is_awaited_turn(runtime: Runtime, move: Move) -> Bool {
@@ -38,17 +53,6 @@ fn make_for_task(edit runtime: Runtime, move: Move) {
   prove move is not :spawn(_, _, _) or has_gained
   prove move is not :sleep(_) | :wake(_) or has_gained
   prove move is not :end(_) or has_gained
-}
-
-// A task that has ended, or that starts later, has no part in this limit.
-spec fn handshake_limit(runtime: Runtime) -> Int {
-  claim progress.handshake_left(runtime.roster) <= result
-
-  runtime.roster.tasks.sum(task => if task.activity is :ended {
-    0
-  } else {
-    task.variable_count + 6
-  })
 }
 
 // Follows any schedule to the end of a handshake. It counts the collector's steps, other than
@@ -134,92 +138,79 @@ pub fn count_posts(edit runtime: Runtime, schedule: [Move]) -> (Int, Bool) {
   (posts, false)
 }
 
+// The most that tasks can add to any handshake from `first` until `now`. That's the limit at first,
+// and more for each task that has started since, even if it has ended too.
+spec fn task_steps(first: Runtime, now: Runtime) -> Int {
+  handshake_limit(first) + steps_from(now.roster.tasks, first.roster.tasks.size)
+}
+
+spec fn steps_from(tasks: [Task], number: Size) -> Int {
+  tasks[min(number, tasks.size)..].sum(task => handshake_steps(task))
+}
+
 // Follows any schedule from any point to the end of a cycle, for as long as the patience is at most
-// `most`, and counts every step of the collector's. No task has to take a single step, and
-// one that has already ended adds nothing.
+// `most`, and counts every step of the collector's. No task has to take a single step.
 pub fn count_cycle(edit runtime: Runtime, most: Patience, schedule: [Move]) -> Int {
   spec heap = (old runtime).heap
-  spec ended = ended_steps(old runtime)
+  spec tracing_and_sweep = heap.capacity * (heap.field_count + 1)
 
-  claim result
-    <= 5 * (most + 1 + task_steps(runtime) - ended) + heap.capacity * (heap.field_count + 1) + 1
+  claim result <= 5 * (most + 1 + task_steps(old runtime, runtime)) + tracing_and_sweep + 1
 
+  first = runtime
   var count = 0
   for move in schedule {
-    invariant ended <= ended_steps(runtime) and count <= most_steps_so_far(runtime, most, ended)
+    invariant covers_every_task(first, runtime)
+    invariant count <= most_steps_so_far(runtime, most, task_steps(first, runtime))
 
     if not (runtime.patience() is some(patience) and patience <= most) { break }
     if move != :collect {
-      make_without_delaying(edit runtime, move)
+      make_keeping_cycle_limit(edit runtime, move, first)
       continue
     }
 
-    if collect_within(edit runtime, most, proof_only(Steps { count: ended })) { return count + 1 }
+    if runtime.step_collector() is :finished { return count + 1 }
     count += 1
   }
 
   count
 }
 
-fn make_without_delaying(edit runtime: Runtime, move: Move) {
-  proved require move != :collect
-  claim ended_steps(runtime) >= ended_steps(old runtime)
-  claim task_steps(runtime) >= task_steps(old runtime)
+// Whether `task_steps` is enough for a handshake that's posted now.
+spec fn covers_every_task(first: Runtime, now: Runtime) -> Bool {
+  first.roster.tasks.size <= now.roster.tasks.size
+    and handshake_limit(now) <= task_steps(first, now)
+}
+
+// A task's move never lowers the limit, and never adds to the work that has to fit in it.
+fn make_keeping_cycle_limit(edit runtime: Runtime, move: Move, first: Runtime) {
+  proved require move != :collect, covers_every_task(first, runtime)
+  claim covers_every_task(first, runtime)
+  claim task_steps(first, runtime) >= task_steps(first, old runtime)
   claim runtime.work_left() <= (old runtime).work_left()
 
   spec before = runtime.roster.tasks
   make_for_task(edit runtime, move)
-  proof keeps_steps(before, runtime.roster.tasks)
+  proof only_new_tasks_add(before, runtime.roster.tasks, first.roster.tasks.size)
 }
 
-proof fn keeps_steps(before: [Task], after: [Task]) {
-  require before.size <= after.size
+// This takes lists, since the prover doesn't find these facts about the tasks of whole runtimes.
+proof fn only_new_tasks_add(before: [Task], after: [Task], first_new: Size) {
+  require first_new <= before.size <= after.size
   require every number, task in before {
     after[number].variable_count == task.variable_count
       and (task.activity is not :ended or after[number].activity is :ended)
   }
 
-  claim after.sum(task => task.variable_count + 6) >= before.sum(task => task.variable_count + 6)
-  claim after.sum(task => if task.activity is :ended { task.variable_count + 6 } else { 0 })
-    >= before.sum(task => if task.activity is :ended { task.variable_count + 6 } else { 0 })
-}
-
-// Returns whether the cycle ended.
-fn collect_within(edit runtime: Runtime, most: Patience, ended: ProofOnly<Steps>) -> Bool {
-  proved require runtime.patience() is some(patience) and patience <= most
-  proved require ended.count <= ended_steps(runtime)
-  claim task_steps(runtime) == task_steps(old runtime)
-  claim ended_steps(runtime) == ended_steps(old runtime)
-  claim result
-    or most_steps_so_far(runtime, most, ended.count)
-      > most_steps_so_far(old runtime, most, ended.count)
-
-  runtime.step_collector() is :finished
-}
-
-spec data Steps { count: Int }
-
-// Six steps for each task that has been started, and one for each of its variables.
-spec fn task_steps(runtime: Runtime) -> Int {
-  claim handshake_limit(runtime) == result - ended_steps(runtime)
-
-  runtime.roster.tasks.sum(task => task.variable_count + 6)
-}
-
-// The same, for just the tasks that have ended.
-spec fn ended_steps(runtime: Runtime) -> Int {
-  runtime.roster.tasks.sum(task => if task.activity is :ended {
-    task.variable_count + 6
-  } else {
-    0
-  })
+  spec added = steps_from(after, first_new) - steps_from(before, first_new)
+  claim added >= 0 and steps_unless_ended(after) <= steps_unless_ended(before) + added
 }
 
 // The most steps that the cycle can have taken so far: what's allowed for the phases that have been
-// posted, less what the latest of them may still need.
-spec fn most_steps_so_far(runtime: Runtime, most: Int, ended: Int) -> Int {
+// posted, less what the latest of them may still need. Each handshake is allowed its waits, the
+// step that posts it, and the tasks' steps.
+spec fn most_steps_so_far(runtime: Runtime, most: Int, tasks: Int) -> Int {
   if not runtime.is_collecting() { return 0 }
-  handshake = most + 1 + task_steps(runtime) - ended
+  handshake = most + 1 + tasks
   tracing = runtime.heap.capacity * runtime.heap.field_count
   allowed = match runtime.posted_phase() {
     :recording => handshake
