@@ -20,11 +20,11 @@ pub fn frees_garbage(edit runtime: Runtime, garbage: [Slot], schedule: [Move]) -
 
     if move is :begin(id, :recall(into, name)) {
       is_recalled =
-        recall_with_garbage(edit runtime, id, into, name, garbage, proof_only(first.numbers))
+        recall_keeping_doomed(edit runtime, id, into, name, garbage, proof_only(first.numbers))
       if is_recalled and garbage.has(name.slot) and name == at_first.object_at(name.slot) { break }
     } else if move != :collect {
-      make_with_garbage(edit runtime, move, garbage, proof_only(first.numbers))
-    } else if collect_with_garbage(edit runtime, garbage, proof_only(first.numbers)) {
+      make_keeping_doomed(edit runtime, move, garbage, proof_only(first.numbers))
+    } else if collect_keeping_doomed(edit runtime, garbage, proof_only(first.numbers)) {
       return true
     }
   }
@@ -32,8 +32,9 @@ pub fn frees_garbage(edit runtime: Runtime, garbage: [Slot], schedule: [Move]) -
   false
 }
 
-// Returns whether the recall was accepted.
-fn recall_with_garbage(
+// Each kind of move keeps the garbage doomed for its own reason, so each has a function to prove
+// that in. A recall does unless it's of the garbage itself. Returns whether it was accepted.
+fn recall_keeping_doomed(
   edit runtime: Runtime,
   id: TaskId,
   into: Int,
@@ -51,7 +52,8 @@ fn recall_with_garbage(
   true
 }
 
-fn make_with_garbage(
+// Any other move of a task's can't reach the garbage.
+fn make_keeping_doomed(
   edit runtime: Runtime,
   move: Move,
   garbage: [Slot],
@@ -62,10 +64,10 @@ fn make_with_garbage(
   claim is_doomed(runtime, garbage, numbers)
 
   spec before = runtime.heap
-  spec is_sweeping = runtime.posts_left() == 0
+  spec was_sweeping = is_sweeping(runtime)
   prove every task in runtime.roster.tasks {
     every slot: Slot {
-      if is_sweeping and task.refers_to(slot) { before.is_marked(slot) }
+      if was_sweeping and task.refers_to(slot) { before.is_marked(slot) }
     }
   }
 
@@ -87,24 +89,25 @@ fn make_with_garbage(
       or (not before.has(slot) and after.numbers[slot] > before.numbers[slot])
   }
 
-  prove is_sweeping or every task in runtime.roster.tasks {
+  prove was_sweeping or every task in runtime.roster.tasks {
     every slot in garbage { not task.refers_to(slot) }
   }
 
   // No task refers to the garbage, so none can have stored it in another object.
-  prove is_sweeping or every link: Link {
+  prove was_sweeping or every link: Link {
     garbage.has(link.slot) or not garbage.has(after.target(link))
   }
 
-  prove if is_sweeping {
+  prove if was_sweeping {
     every link: Link {
       after.is_marked(link.slot) or after.target(link) == before.target(link)
     }
   }
 }
 
+// A step of the collector's keeps the garbage doomed, or ends the cycle with all of it freed.
 // Returns whether the cycle ended.
-fn collect_with_garbage(
+fn collect_keeping_doomed(
   edit runtime: Runtime,
   garbage: [Slot],
   numbers: ProofOnly<List<Int>>,
@@ -117,7 +120,7 @@ fn collect_with_garbage(
   }
 
   spec before = runtime.heap
-  spec is_sweeping = runtime.posts_left() == 0
+  spec was_sweeping = is_sweeping(runtime)
   step = runtime.step_collector()
   spec after = runtime.heap
 
@@ -126,15 +129,20 @@ fn collect_with_garbage(
     every slot in garbage { after.marks[slot] == before.marks[slot] }
   }
 
-  prove is_sweeping or every task in runtime.roster.tasks {
+  prove was_sweeping or every task in runtime.roster.tasks {
     every slot in garbage { not task.refers_to(slot) }
   }
 
-  prove is_sweeping or every link: Link {
+  prove was_sweeping or every link: Link {
     garbage.has(link.slot) or not garbage.has(after.target(link))
   }
 
   step is :finished
+}
+
+// Whether tracing has ended and the cycle hasn't. That includes the handshake before the sweep.
+spec fn is_sweeping(runtime: Runtime) -> Bool {
+  runtime.is_collecting() and runtime.posted_phase() == :quiet
 }
 
 spec fn is_unreachable(runtime: Runtime, garbage: [Slot]) -> Bool {
@@ -147,11 +155,11 @@ spec fn is_unreachable(runtime: Runtime, garbage: [Slot]) -> Bool {
     }
 }
 
-// Until the sweep, garbage stays out of reach and so stays white. `numbers` says which object each
-// slot had at first.
+// Whether the garbage is sure to be freed. Until the sweep, it stays out of reach and so stays
+// white. `numbers` says which object each slot had at first.
 spec fn is_doomed(runtime: Runtime, garbage: [Slot], numbers: [Int]) -> Bool {
   heap = runtime.heap
-  if runtime.posts_left() == 0 {
+  if is_sweeping(runtime) {
     return is_swept_above(runtime.collector.last_unswept, heap, garbage, numbers)
       and heap.is_shut_off(garbage)
   }

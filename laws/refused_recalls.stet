@@ -56,13 +56,14 @@ pub fn repeats_refusal_at_once(
     invariant name.slot < runtime.heap.marks.size and name.number <= runtime.heap.numbers[name.slot]
     invariant refusal != :gone(name) or runtime.heap.is_known_gone(name)
 
-    make_with_gone(edit runtime, move, name)
+    make_keeping_known_gone(edit runtime, move, name)
   }
 
   (refusal, try_recall(edit runtime, second.0, second.1, name))
 }
 
-fn make_with_gone(edit runtime: Runtime, move: Move, name: Object) {
+// Makes any move. An object that's known gone keeps its mark until it's freed, and stays freed.
+fn make_keeping_known_gone(edit runtime: Runtime, move: Move, name: Object) {
   proved require name.slot < runtime.heap.marks.size
   spec before = (old runtime).heap
   spec slot = name.slot
