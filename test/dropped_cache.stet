@@ -2,6 +2,7 @@
 
 import onthefly { Object, Runtime, TaskId }
 import random
+import ../tests/helpers { advance }
 
 const length = 200_000
 const time_limit = 2s
@@ -29,10 +30,6 @@ fn drop_cache(edit runtime: Runtime, id: TaskId, shape: Shape) -> List<Object> {
   names
 }
 
-fn step_collector(edit runtime: Runtime) {
-  if runtime.step_collector() is :waiting_for(awaited) { runtime.catch_up(awaited) }
-}
-
 fn time_refusals(shape: Shape, order: Order, has_steps_between: Bool) -> Duration {
   var runtime = Runtime(2 * length, field_count: if shape == :doubly_linked { 2 } else { 1 })
   id = runtime.start(2)
@@ -43,13 +40,13 @@ fn time_refusals(shape: Shape, order: Order, has_steps_between: Bool) -> Duratio
     :shuffled => rng.shuffle(edit names)
   }
 
-  while runtime.object_count() == length { step_collector(edit runtime) }
+  while runtime.object_count() == length { _ = advance(edit runtime) }
 
   start = Clock.monotonic()
   var refusals = 0
   for name in names {
     runtime.run(id, :recall(0, name)) catch :gone(_) { refusals += 1 }
-    if has_steps_between and runtime.is_collecting() { step_collector(edit runtime) }
+    if has_steps_between and runtime.is_collecting() { _ = advance(edit runtime) }
     if Clock.monotonic() - start > time_limit { panic("only {refusals} were refused in time") }
   }
 

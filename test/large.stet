@@ -1,6 +1,7 @@
 // Checks and times a large heap, and a large number of tasks.
 
 import onthefly { Object, Runtime, TaskId }
+import ../tests/helpers { advance, advance_to, collect }
 
 const object_count = 20_000_000
 const task_count = 1_000_000
@@ -10,10 +11,6 @@ fn timed(what: Str, count: Int, work: fn() fails onthefly.Refusal) {
   work()
   nanoseconds = F64((Clock.monotonic() - start).micros()) * 1000.0 / F64(count)
   Console.print("{nanoseconds.to_fixed(1)} ns for each {what}")
-}
-
-fn collect(edit runtime: Runtime) {
-  while runtime.run_collector() is some(awaited) { runtime.catch_up(awaited) }
 }
 
 // Puts a new object at the head of the list in variable 0.
@@ -56,7 +53,7 @@ fn recalled_list() {
   })
 
   runtime.run(id, :clear(0))
-  while runtime.step_collector() != :posted(:quiet) { runtime.catch_up(id) }
+  advance_to(edit runtime, :quiet)
   timed("object that a recall saves from the sweep", object_count, () => {
     runtime.run(id, :recall(0, names[object_count - 1]))
   })
@@ -67,7 +64,7 @@ fn recalled_list() {
   runtime.run(id, :recall(1, names[0]))
   runtime.run(id, :store(object: 1, field: 0, from: 0))
   for variable in 0..2 { runtime.run(id, :clear(variable)) }
-  while runtime.step_collector() is not :freed(_) { runtime.catch_up(id) }
+  while advance(edit runtime) is not :freed(_) {}
   timed("object that a refused recall searches", object_count, () => {
     runtime.run(id, :recall(0, names[object_count - 2])) catch :gone(_) { return }
     panic("a ring that's gone was recalled")

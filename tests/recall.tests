@@ -1,5 +1,5 @@
 import onthefly { Object, Phase, Refusal, Runtime, TaskId }
-import ./helpers { advance_to, allocate, collect }
+import ./helpers { advance, advance_to, allocate, collect }
 
 // A task with two empty variables, and two objects that nothing holds. The first refers to the
 // second, and the sweep comes to the second first.
@@ -38,9 +38,7 @@ fn dropped_list(length: u32) -> (Runtime, TaskId, List<Object>) {
 
 fn sweep_until_freed(edit runtime: Runtime, object: Object) {
   advance_to(edit runtime, :quiet)
-  while not runtime.is_freed(object) {
-    if runtime.step_collector() is :waiting_for(awaited) { runtime.catch_up(awaited) }
-  }
+  while not runtime.is_freed(object) { _ = advance(edit runtime) }
 }
 
 test "a recalled object has its fields as they were left, and is kept" {

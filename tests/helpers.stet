@@ -1,3 +1,5 @@
+// What the tests and the scripts share. It isn't a .tests file, since a script can't import one.
+
 import onthefly { CollectorStep, Object, Phase, Runtime, TaskId }
 
 pub fn allocate(edit runtime: Runtime, id: TaskId, variable: Int) -> Object {
@@ -10,22 +12,23 @@ pub fn collect(edit runtime: Runtime) {
   while runtime.run_collector() is some(awaited) { runtime.catch_up(awaited) }
 }
 
-// Does the same, but stops as soon as a phase is posted, before any task has seen it.
+// Takes one of the collector's steps. If that's a wait, the task that it waited for catches up.
+pub fn advance(edit runtime: Runtime) -> CollectorStep {
+  step = runtime.step_collector()
+  if step is :waiting_for(awaited) { runtime.catch_up(awaited) }
+  step
+}
+
+// Stops as soon as a phase is posted, before any task has seen it.
 pub fn advance_to(edit runtime: Runtime, phase: Phase) {
-  loop {
-    match runtime.step_collector() {
-      :posted(posted) if posted == phase => return
-      :waiting_for(awaited) => runtime.catch_up(awaited)
-      else => {}
-    }
-  }
+  while advance(edit runtime) != :posted(phase) {}
 }
 
 // Steps only the collector, to the end of a cycle, and returns what it did.
 pub fn collect_alone(edit runtime: Runtime) -> List<CollectorStep> {
   var steps = List<CollectorStep>()
   while steps.last() != :finished {
-    expect steps.size < 1000
+    if steps.size >= 1000 { panic("the collector never finished") }
     steps.push(runtime.step_collector())
   }
 
