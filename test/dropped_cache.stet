@@ -2,7 +2,7 @@
 
 import onthefly { Object, Runtime, TaskId }
 import random
-import ../tests/helpers { advance }
+import ../tests/helpers { Links, advance, drop_new_list, link_dropped }
 
 const length = 200_000
 const time_limit = 2s
@@ -10,23 +10,14 @@ const time_limit = 2s
 type Shape = list | ring | doubly_linked
 type Order = oldest_first | newest_first | shuffled
 
-// Each entry's first field holds the next newer one, and any second field the one before it.
+// In a ring, the newest entry refers back to the oldest.
 fn drop_cache(edit runtime: Runtime, id: TaskId, shape: Shape) -> List<Object> {
-  var names = List<Object>()
-  for at in 0..length {
-    runtime.run(id, :allocate(into: 1))
-    names.push(runtime.object_in(id, 1) else panic("nothing was allocated"))
-    if at > 0 { runtime.run(id, :store(object: 0, field: 0, from: 1)) }
-    if shape == :doubly_linked { runtime.run(id, :store(object: 1, field: 1, from: 0)) }
-    runtime.run(id, :assign(into: 0, from: 1))
-  }
-
+  links: Links = if shape == :doubly_linked { :to_both } else { :to_newer }
+  names = drop_new_list(edit runtime, id, length, links)
   if shape == :ring {
-    runtime.run(id, :recall(1, names[0]))
-    runtime.run(id, :store(object: 0, field: 0, from: 1))
+    link_dropped(edit runtime, id, from: names[length - 1], to: names[0])
   }
 
-  for variable in 0..2 { runtime.run(id, :clear(variable)) }
   names
 }
 

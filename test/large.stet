@@ -1,7 +1,7 @@
 // Checks and times a large heap, and a large number of tasks.
 
-import onthefly { Object, Runtime, TaskId }
-import ../tests/helpers { advance, advance_to, collect }
+import onthefly { Runtime, TaskId }
+import ../tests/helpers { advance, advance_to, collect, drop_new_list, grow_list, link_dropped }
 
 const object_count = 20_000_000
 const task_count = 1_000_000
@@ -13,18 +13,11 @@ fn timed(what: Str, count: Int, work: fn() fails onthefly.Refusal) {
   Console.print("{nanoseconds.to_fixed(1)} ns for each {what}")
 }
 
-// Puts a new object at the head of the list in variable 0.
-fn prepend(edit runtime: Runtime, id: TaskId) {
-  runtime.run(id, :allocate(into: 1))
-  runtime.run(id, :store(object: 1, field: 0, from: 0))
-  runtime.run(id, :assign(into: 0, from: 1))
-}
-
 fn long_list() {
   var runtime = Runtime(capacity: object_count, field_count: 2)
   id = runtime.start(2)
   timed("operation, as the heap grows", 3 * object_count, () => {
-    for _ in 0..object_count { prepend(edit runtime, id) }
+    for _ in 0..object_count { grow_list(edit runtime, id, :to_older) }
   })
 
   timed("object that's kept", object_count, () => collect(edit runtime))
@@ -40,14 +33,9 @@ fn long_list() {
 // of it at once as the sweep is about to begin. Last, it drops the list as a ring, and recalls it
 // once the sweep has freed the far end. Those two are the most that one step can have to do.
 fn recalled_list() {
-  var runtime = Runtime(capacity: object_count, field_count: 2), names = List<Object>()
+  var runtime = Runtime(capacity: object_count, field_count: 2)
   id = runtime.start(2)
-  for _ in 0..object_count {
-    prepend(edit runtime, id)
-    names.push(runtime.object_in(id, 0) else panic("nothing was allocated"))
-  }
-
-  for variable in 0..2 { runtime.run(id, :clear(variable)) }
+  names = drop_new_list(edit runtime, id, object_count, :to_older)
   timed("recall", object_count, () => {
     for name in names { runtime.run(id, :recall(0, name)) }
   })
@@ -61,9 +49,7 @@ fn recalled_list() {
   collect(edit runtime)
   if runtime.object_count() != object_count { panic("part of the recalled list was freed") }
 
-  runtime.run(id, :recall(1, names[0]))
-  runtime.run(id, :store(object: 1, field: 0, from: 0))
-  for variable in 0..2 { runtime.run(id, :clear(variable)) }
+  link_dropped(edit runtime, id, from: names[0], to: names[object_count - 1])
   while advance(edit runtime) is not :freed(_) {}
   timed("object that a refused recall searches", object_count, () => {
     runtime.run(id, :recall(0, names[object_count - 2])) catch :gone(_) { return }
@@ -78,7 +64,7 @@ fn many_tasks() {
   var ids = List<TaskId>()
   for number in 0..task_count {
     id = runtime.start(2)
-    prepend(edit runtime, id)
+    grow_list(edit runtime, id, :to_older)
     if number % 3 == 0 { runtime.sleep(id) }
     if number % 4 == 0 { runtime.end(id) }
     ids.push(id)
@@ -95,7 +81,9 @@ fn many_tasks() {
 fn many_stalled_tasks() {
   var runtime = Runtime(capacity: task_count, field_count: 2)
   runtime.set_patience(0)
-  for number in 0..task_count { prepend(edit runtime, runtime.start(2 + number % 3)) }
+  for number in 0..task_count {
+    grow_list(edit runtime, runtime.start(2 + number % 3), :to_older)
+  }
 
   timed("stalled task in a cycle", task_count, () => {
     if runtime.run_collector() is not none { panic("the collector waited") }

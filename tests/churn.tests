@@ -2,7 +2,7 @@
 // cycle going. The limits are worked out from README.md, with only the package's public calls.
 
 import onthefly { Object, Patience, Phase, Runtime, TaskId }
-import ./helpers { allocate }
+import ./helpers { allocate, drop_new_list }
 
 const capacity = 12
 const field_count = 2
@@ -41,19 +41,6 @@ fn Crowd.act(edit self, habit: Habit, turn: Int) {
   }
 }
 
-// Leaves half of the heap as a list that nothing holds, and returns its objects.
-fn drop_a_list(edit runtime: Runtime, id: TaskId) -> List<Object> {
-  var names = List<Object>()
-  for _ in 0..capacity / 2 {
-    names.push(allocate(edit runtime, id, 2))
-    runtime.run(id, :store(object: 2, field: 0, from: 1))
-    runtime.run(id, :assign(into: 1, from: 2))
-  }
-
-  for variable in [1, 2] { runtime.run(id, :clear(variable)) }
-  names
-}
-
 fn phase_limit(phase: Phase) -> Int {
   // Every task but the worker has ended.
   handshake = variable_count + 6
@@ -78,7 +65,8 @@ fn check_phase_limits(patience: Patience?, turns_per_step: Int, stall_after: Int
   runtime.set_patience(patience)
   worker = runtime.start(variable_count)
   first = allocate(edit runtime, worker, 0)
-  names = if habits.has(:recalling) { drop_a_list(edit runtime, worker) } else { [] }
+  dropped = if habits.has(:recalling) { capacity / 2 } else { 0 }
+  names = drop_new_list(edit runtime, worker, dropped, :to_older, newest: 1)
   var crowd = Crowd { runtime, worker, names }, phases = List<Phase>(), steps_left = 0, turn = 0
   loop {
     match crowd.runtime.step_collector() {

@@ -1,5 +1,5 @@
 import onthefly { CollectorStep, Phase, Runtime }
-import ./helpers { advance_to, allocate, collect }
+import ./helpers { advance_to, allocate, collect, grow_list }
 
 test "a cycle has five handshakes, and frees only the garbage" {
   var runtime = Runtime(capacity: 4, field_count: 1)
@@ -47,9 +47,7 @@ test "a slow task holds up the collector, but not another task" {
   advance_to(edit runtime, phase)
 
   for _ in 0..50 {
-    runtime.run(busy, :allocate(1))
-    runtime.run(busy, :store(object: 1, field: 0, from: 0))
-    runtime.run(busy, :assign(into: 0, from: 1))
+    grow_list(edit runtime, busy, :to_older)
     expect runtime.run_collector() == slow
   }
 
@@ -64,12 +62,7 @@ test "an interruption doesn't depend on the heap or on other tasks" {
   small = runtime.start(2)
   large = runtime.start(40)
   bare = runtime.start(0)
-  for _ in 0..each(0, 1000) {
-    runtime.run(small, :allocate(1))
-    runtime.run(small, :store(object: 1, field: 0, from: 0))
-    runtime.run(small, :assign(into: 0, from: 1))
-  }
-
+  for _ in 0..each(0, 1000) { grow_list(edit runtime, small, :to_older) }
   expect runtime.longest_interruption(small) == 0
   for _ in 0..2 { collect(edit runtime) }
   expect [small, large, bare].map(id => runtime.longest_interruption(id)) == [3, 41, 1]

@@ -1,15 +1,13 @@
 import onthefly { Object, Phase, Refusal, Runtime, TaskId }
-import ./helpers { advance, advance_to, allocate, collect }
+import ./helpers { advance, advance_to, allocate, collect, drop_new_list, grow_list }
 
-// A task with two empty variables, and two objects that nothing holds. The first refers to the
-// second, and the sweep comes to the second first.
-fn dropped_pair() -> (Runtime, TaskId, Object, Object) {
+// A task with two empty variables, and two objects that nothing holds. The older refers to the
+// newer, and the sweep comes to the newer first.
+fn dropped_pair_to_newer() -> (Runtime, TaskId, Object, Object) {
   var runtime = Runtime(capacity: 10, field_count: 1)
   id = runtime.start(2)
-  (x, y) = (allocate(edit runtime, id, 0), allocate(edit runtime, id, 1))
-  runtime.run(id, :store(object: 0, field: 0, from: 1))
-  for variable in 0..2 { runtime.run(id, :clear(variable)) }
-  (runtime, id, x, y)
+  names = drop_new_list(edit runtime, id, 2, :to_newer)
+  (runtime, id, names[0], names[1])
 }
 
 // A task with one empty variable, and an object that nothing holds and that fills the heap.
@@ -21,28 +19,13 @@ fn full_of_garbage() -> (Runtime, TaskId, Object) {
   (runtime, id, x)
 }
 
-// A task with two empty variables, and a list that nothing holds and that fills the heap. Each
-// object refers to the next newer one, and the sweep comes to the newest first.
-fn dropped_list(length: u32) -> (Runtime, TaskId, List<Object>) {
-  var runtime = Runtime(capacity: length, field_count: 1), names = List<Object>()
-  id = runtime.start(2)
-  for _ in 0..length {
-    names.push(allocate(edit runtime, id, 1))
-    if names.size > 1 { runtime.run(id, :store(object: 0, field: 0, from: 1)) }
-    runtime.run(id, :assign(into: 0, from: 1))
-  }
-
-  for variable in 0..2 { runtime.run(id, :clear(variable)) }
-  (runtime, id, names)
-}
-
 fn sweep_until_freed(edit runtime: Runtime, object: Object) {
   advance_to(edit runtime, :quiet)
   while not runtime.is_freed(object) { _ = advance(edit runtime) }
 }
 
 test "a recalled object has its fields as they were left, and is kept" {
-  var (runtime, id, x, y) = dropped_pair()
+  var (runtime, id, x, y) = dropped_pair_to_newer()
   runtime.begin(id, :recall(into: 1, name: x))
   expect runtime.status(id) == :ready and runtime.object_in(id, 1) == x
   runtime.run(id, :load(into: 0, object: 1, field: 0))
@@ -102,7 +85,7 @@ test "a task answers after a recall, and the cycle frees only what wasn't recall
 }
 
 test "a recall keeps what the object leads to, even if the task has marked its variables" {
-  var (runtime, id, x, y) = dropped_pair()
+  var (runtime, id, x, y) = dropped_pair_to_newer()
   advance_to(edit runtime, each(:recording, :settling, :marking, :tracing))
   if each(false, true) { runtime.catch_up(id) }
   runtime.begin(id, :recall(0, x))
@@ -113,7 +96,7 @@ test "a recall keeps what the object leads to, even if the task has marked its v
 }
 
 test "a recall into a variable that doesn't exist keeps nothing alive" {
-  var (runtime, id, x, _) = dropped_pair()
+  var (runtime, id, x, _) = dropped_pair_to_newer()
   advance_to(edit runtime, each(Phase.all))
   expect runtime.begin(id, :recall(2, x)) fails :no_such_variable(2)
   collect(edit runtime)
@@ -121,7 +104,7 @@ test "a recall into a variable that doesn't exist keeps nothing alive" {
 }
 
 test "an object is gone once the sweep has freed what it refers to, even if that room is reused" {
-  var (runtime, id, x, y) = dropped_pair()
+  var (runtime, id, x, y) = dropped_pair_to_newer()
   sweep_until_freed(edit runtime, y)
   held = if each(false, true) { allocate(edit runtime, id, 0) } else { none }
   expect not runtime.is_freed(x)
@@ -132,7 +115,7 @@ test "an object is gone once the sweep has freed what it refers to, even if that
 }
 
 test "an object that's waiting to be swept can be recalled, with all that it leads to" {
-  var (runtime, id, x, y) = dropped_pair()
+  var (runtime, id, x, y) = dropped_pair_to_newer()
   unrelated = allocate(edit runtime, id, 0)
   runtime.run(id, :clear(0))
   if each(false, true) {
@@ -152,7 +135,7 @@ test "an object that's waiting to be swept can be recalled, with all that it lea
 }
 
 test "during the sweep, a recall doesn't keep what leads to the object" {
-  var (runtime, id, x, y) = dropped_pair()
+  var (runtime, id, x, y) = dropped_pair_to_newer()
   advance_to(edit runtime, :quiet)
   runtime.run(id, :recall(0, y))
   collect(edit runtime)
@@ -160,7 +143,7 @@ test "during the sweep, a recall doesn't keep what leads to the object" {
 }
 
 test "during the sweep, an object can be recalled if it refers to one that was kept" {
-  var (runtime, id, x, y) = dropped_pair()
+  var (runtime, id, x, y) = dropped_pair_to_newer()
   runtime.run(id, :recall(1, y))
   unrelated = allocate(edit runtime, id, 0)
   runtime.run(id, :clear(0))
@@ -197,7 +180,9 @@ test "a ring can be recalled until the sweep frees part of it, and then none of 
 }
 
 test "a report gives the most objects that one recall saved from the sweep" {
-  var (runtime, id, names) = dropped_list(1000)
+  var runtime = Runtime(capacity: 1000, field_count: 1)
+  id = runtime.start(2)
+  names = drop_new_list(edit runtime, id, 1000, :to_newer)
   advance_to(edit runtime, :quiet)
   expect runtime.current_report()?.longest_search == 0
   for (at, longest) in [(700, 300), (0, 700), (0, 700)] {
@@ -213,7 +198,9 @@ test "a report gives the most objects that one recall saved from the sweep" {
 }
 
 test "a refused recall's search is reported too, and only in its own cycle" {
-  var (runtime, id, names) = dropped_list(1000)
+  var runtime = Runtime(capacity: 1000, field_count: 1)
+  id = runtime.start(2)
+  names = drop_new_list(edit runtime, id, 1000, :to_newer)
   (oldest, newest) = (names[0], names[999])
   sweep_until_freed(edit runtime, newest)
   expect runtime.run(id, :recall(0, newest)) fails :gone(newest)
@@ -280,12 +267,7 @@ test "a search counts an object once however it's reached, and there's none unti
 test "a search finds a freed object that's near before it follows a long list" {
   var runtime = Runtime(capacity: 102, field_count: 2)
   id = runtime.start(3)
-  for _ in 0..100 {
-    runtime.run(id, :allocate(1))
-    runtime.run(id, :store(object: 1, field: 0, from: 0))
-    runtime.run(id, :assign(into: 0, from: 1))
-  }
-
+  for _ in 0..100 { grow_list(edit runtime, id, :to_older) }
   newest = runtime.object_in(id, 0) else panic("the list is empty")
   (x, y) = (allocate(edit runtime, id, 1), allocate(edit runtime, id, 2))
   field_of_y = each(0, 1)
