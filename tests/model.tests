@@ -1,10 +1,13 @@
-// Runs random schedules beside a plain model that never frees anything, and checks each rule of
-// NOTES.md as it goes. The model uses only the package's public calls.
+// Runs random schedules beside a plain model that never frees anything. As it goes, it checks what
+// each task holds, what's freed and when, each refusal, who's waited or stood in for, the tasks'
+// interruptions and the reports. The model uses only the package's public calls.
+//
+// It doesn't check the limits on a phase (churn.tests), that ended tasks cost nothing (twins.tests)
+// or that a cycle can finish from every state (explorer.stet).
 
-import onthefly {
-  CollectorStep, CycleReport, Holdup, Object, Operation, Patience, Runtime, Status, TaskId,
-}
+import onthefly { CollectorStep, Object, Operation, Patience, Refusal, Runtime, Status, TaskId }
 import random
+import ./report_model { ReportModel }
 
 const field_count = 2
 const capacity = 16
@@ -32,44 +35,13 @@ type World {
   patience: Patience? = none,
   // The steps that the collector has spent waiting since it last posted a phase.
   waits: Int = 0,
-  // The cycles that have begun, and the latest one's steps, refusals and longest search.
-  cycle_count: Int = 0,
-  cycle_steps: List<CollectorStep> = [],
-  refused: Int = 0,
-  refused_before: Int = 0,
-  longest_search: Int = 0,
-  // The refusals since the last cycle finished, if no other has begun.
-  refused_since: Int = 0,
-  last_report: CycleReport? = none,
-  every_id: List<TaskId>,
+  reports: ReportModel,
 }
 
-// Works a report out from the cycle's steps.
-fn World.report(self) -> CycleReport {
-  var unlisted = @every_id.map(task => Holdup {
-    task,
-    waits: @cycle_steps.count(step => step == :waiting_for(task)),
-    stand_ins: @cycle_steps.count(step => step == :stood_in_for(task)),
-  })
-
-  var holdups = List<Holdup>()
-  while unlisted.map(steps_of).max() is some(most) and most > 0 {
-    holdups.extend(unlisted.filter(each => steps_of(each) == most))
-    unlisted.retain(each => steps_of(each) < most)
-  }
-
-  freed = @cycle_steps.count(step => step is :freed(_))
-  CycleReport {
-    number: @cycle_count,
-    freed,
-    refused: @refused,
-    refused_before: @refused_before,
-    longest_search: @longest_search,
-    holdups,
-  }
+fn World.add_task(edit self, id: TaskId, take variables: List<Object?>) {
+  @tasks.push(ModelTask { id, variables })
+  @reports.add_task(id)
 }
-
-fn steps_of(holdup: Holdup) -> Int { holdup.waits + holdup.stand_ins }
 
 fn World.reachable(self) -> Set<Object> { @reachable_from(@tasks.flat_map(task => task.variables)) }
 
@@ -107,8 +79,18 @@ fn World.step_collector(edit self) {
   phase = @runtime.posted_phase()
   laggards = @tasks.map(task => task.id).filter(id => @runtime.phase_of(id) != phase)
   statuses = @tasks.map(task => @runtime.status(task.id))
-  is_out_of_patience = @patience is some(patience) and @waits >= patience
+
   step = @runtime.step_collector()
+  @follow_handshake(step, laggards)
+  @follow_statuses(step, statuses)
+  if not was_collecting { @garbage_at_cycle_start = @garbage() }
+  @follow_sweep(step)
+  @reports.count_step(step)
+}
+
+// The laggards are the tasks that had yet to answer when the step was taken.
+fn World.follow_handshake(edit self, step: CollectorStep, laggards: [TaskId]) {
+  is_out_of_patience = @patience is some(patience) and @waits >= patience
   match step {
     :waiting_for(id) => {
       expect laggards.has(id) and @runtime.status(id) != :asleep and not is_out_of_patience
@@ -120,6 +102,11 @@ fn World.step_collector(edit self) {
     else => expect laggards == []
   }
 
+  if step is :posted(_) { @waits = 0 }
+}
+
+// Only standing in can change a task's status from what it was before the step.
+fn World.follow_statuses(edit self, step: CollectorStep, statuses: [Status]) {
   for at, before in statuses {
     if step == :stood_in_for(@tasks[at].id) {
       @follow_stand_in(at, before)
@@ -127,18 +114,9 @@ fn World.step_collector(edit self) {
       expect @runtime.status(@tasks[at].id) == before
     }
   }
+}
 
-  if step is :posted(_) { @waits = 0 }
-  if not was_collecting {
-    @garbage_at_cycle_start = @garbage()
-    @cycle_count += 1
-    @cycle_steps = []
-    @refused = 0
-    @refused_before = replace(edit @refused_since, 0)
-    @longest_search = 0
-  }
-
-  @cycle_steps.push(step)
+fn World.follow_sweep(edit self, step: CollectorStep) {
   if step is :freed(object) {
     expect @garbage().has(object) and @runtime.is_freed(object)
     _ = @unfreed.swap_remove(object)
@@ -146,7 +124,6 @@ fn World.step_collector(edit self) {
 
   if step is :finished {
     expect @garbage_at_cycle_start.all(object => not @unfreed.has(object))
-    @last_report = @report()
   }
 }
 
@@ -201,29 +178,38 @@ fn World.land_write(edit self, at: Int) {
 }
 
 fn World.begin(edit self, at: Int, operation: Operation) {
-  is_gone = operation is :recall(_, name) and @is_gone(name)
   unswept = if operation is :recall(_, name) { @count_unswept_from(name) } else { 0 }
-  edit task = @tasks[at]
-  @runtime.begin(task.id, operation) catch refusal {
-    expect match operation {
-      :allocate(_) => refusal == :heap_full and @unfreed.size == capacity
-      :load(_, object, _) | :store(object, _, _) =>
-        refusal == :empty_variable(object) and task.variables[object] is none
-      :recall(_, name) => refusal == :gone(name) and is_gone
-      else => false
-    }
-
-    if refusal == :heap_full and @runtime.is_collecting() { @refused += 1 }
-    if refusal == :heap_full and not @runtime.is_collecting() { @refused_since += 1 }
-    if refusal is :gone(_) and @runtime.current_report() is some(report) {
-      // A search that's refused may stop early.
-      expect @longest_search <= report.longest_search <= max(@longest_search, unswept)
-      @longest_search = report.longest_search
+  @runtime.begin(@tasks[at].id, operation) catch refusal {
+    expect @is_rightly_refused(@tasks[at], operation, refusal)
+    if refusal == :heap_full { @reports.count_full_heap() }
+    if refusal is :gone(_) {
+      @reports.follow_refused_search(unswept, @runtime.current_report())
     }
 
     return
   }
 
+  if operation is :recall(_, name) {
+    expect not @is_gone(name)
+    @reports.count_search(unswept)
+  }
+
+  @apply(at, operation)
+}
+
+fn World.is_rightly_refused(self, task: ModelTask, operation: Operation, refusal: Refusal) -> Bool {
+  match operation {
+    :allocate(_) => refusal == :heap_full and @unfreed.size == capacity
+    :load(_, object, _) | :store(object, _, _) =>
+      refusal == :empty_variable(object) and task.variables[object] is none
+    :recall(_, name) => refusal == :gone(name) and @is_gone(name)
+    else => false
+  }
+}
+
+// Does in the model an operation that the runtime has accepted.
+fn World.apply(edit self, at: Int, operation: Operation) {
+  edit task = @tasks[at]
   match operation {
     :allocate(into) => {
       object = @runtime.object_in(task.id, into) else panic("nothing was allocated")
@@ -236,9 +222,8 @@ fn World.begin(edit self, at: Int, operation: Operation) {
     :clear(variable) => task.variables[variable] = none
     :load(into, object, field) => task.variables[into] = @fields[task.held(object)][field]
     :recall(into, name) => {
-      expect not is_gone and @runtime.status(task.id) != :writing
+      expect @runtime.status(task.id) != :writing
       task.variables[into] = name
-      @longest_search = max(@longest_search, unswept)
       recalled = @reachable_from([name])
       @garbage_at_cycle_start.retain(object => not recalled.has(object))
     }
@@ -293,11 +278,7 @@ fn World.move_task(edit self, at: Int, edit rng: random.Rng) {
     argument = if rng.below(4) == 0 { rng.below(variables.size) } else { 0 }
     others = 1 + rng.below(2)
     child = @runtime.spawn(id, argument, 1 + others)
-    @every_id.push(child)
-    @tasks.push(ModelTask {
-      id: child,
-      variables: [variables[argument]] + List.filled(others, none),
-    })
+    @add_task(child, [variables[argument]] + List.filled(others, none))
   } else if choice >= 90 and @has_recalls {
     @begin(at, :recall(into: 1 + rng.below(variables.size - 1), name: @random_name(edit rng)))
   } else {
@@ -307,8 +288,9 @@ fn World.move_task(edit self, at: Int, edit rng: random.Rng) {
 
 fn World.check_agreement(self) {
   expect @runtime.object_count() == @unfreed.size
-  expect @runtime.last_report() == @last_report
-  expect @runtime.current_report() == if @runtime.is_collecting() { @report() } else { none }
+  expect @runtime.last_report() == @reports.last
+  expect @runtime.current_report() == @reports.current()
+  expect @runtime.is_collecting() == (@reports.current() is not none)
   for task in @tasks {
     expect @runtime.longest_interruption(task.id) == task.longest_interruption
     for variable, object in task.variables {
@@ -330,9 +312,10 @@ test "every rule holds on a random schedule in which tasks recall objects" (seed
 }
 
 fn follow_random_schedule(seed: u64, patiences: [Patience?], has_recalls: Bool = false) {
-  var rng = random.new(seed), runtime = Runtime(capacity, field_count)
-  first = ModelTask { id: runtime.start(3), variables: List.filled(3, none) }
-  var world = World { runtime, tasks: [first], every_id: [first.id], has_recalls }
+  var rng = random.new(seed)
+  var world = World { runtime: Runtime(capacity, field_count), reports: ReportModel(), has_recalls }
+  first = world.runtime.start(3)
+  world.add_task(first, List.filled(3, none))
   world.begin(0, :allocate(0))
 
   // Steps come in bursts, so that a task is often left partway through a write while others go on.
