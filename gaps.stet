@@ -3,7 +3,8 @@
 // on.
 
 pub type Gaps {
-  // For each number, 0 unless it's in a gap. A gap's first and last numbers both have its length.
+  // For each number, 0 unless it's in a gap. A gap's first and last numbers both have its length,
+  // and those inside it have a length that may be out of date.
   lengths: List<Size> = [],
 }
   claim every edge in 1..=@lengths.size {
@@ -51,6 +52,9 @@ pub fn Gaps.add(edit self, number: Size) {
 
   first = @skip_down(number)
   last = number + (@lengths.get(number + 1) else 0)
+
+  // Only a gap's two ends are ever read as it runs. But `has` counts any number whose length is 0
+  // as outside a gap, so the claims need one at `number` too.
   for at in [first, number, last] { @lengths[at] = last - first + 1 }
 }
 

@@ -5,6 +5,8 @@ import ./collector { CollectorStep }
 import ./count { Count, one_more }
 import ./roster { TaskId }
 
+// Two counts have defaults because they were added later, and callers' code that builds a report
+// without them has to keep compiling. The runtime always gives every field.
 pub data CycleReport {
   // Cycles are numbered from 1.
   number: Count,

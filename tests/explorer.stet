@@ -45,7 +45,7 @@ pub fn explore(bounds: Bounds) -> Int {
         var next = copy world
         next.make(move) catch :heap_full | :empty_variable(_) {}
         if not seen.add(next.key()) { continue }
-        _ = next.count_reachable()
+        next.check_nothing_reachable_is_freed()
         for is_patient in [true, false] { check_cycles_finish(copy next, is_patient) }
         frontier.push(next)
       }
@@ -144,11 +144,14 @@ fn World.step_collector(edit self, is_patient: Bool) {
   }
 }
 
-// Panics if any of them has been freed.
-fn World.count_reachable(self) -> Int {
-  found = @slots_from(@roster.tasks.flat_map(task => task.variables))
-  if found.any(slot => @heap.marks[slot] == :vacant) { panic("a reachable object was freed") }
-  found.size
+fn World.reachable(self) -> List<Slot> {
+  @slots_from(@roster.tasks.flat_map(task => task.variables))
+}
+
+fn World.check_nothing_reachable_is_freed(self) {
+  if @reachable().any(slot => @heap.marks[slot] == :vacant) {
+    panic("a reachable object was freed")
+  }
 }
 
 // These slots and all that they lead to, including any that are vacant.
@@ -178,7 +181,8 @@ fn check_cycles_finish(take world: World, is_patient: Bool) {
     }
 
     if cycles == 3 {
-      if world.heap.object_count() != world.count_reachable() { panic("garbage was kept") }
+      world.check_nothing_reachable_is_freed()
+      if world.heap.object_count() != world.reachable().size { panic("garbage was kept") }
       return
     }
   }

@@ -17,7 +17,7 @@ test "a report begins with its cycle's first step, and the last one stays until 
   }
 }
 
-test "a report counts only the refusals for a full heap that came while its cycle was under way" {
+test "`refused` counts only the refusals for a full heap that came while its cycle was under way" {
   var runtime = Runtime(capacity: 1, field_count: 1)
   id = runtime.start(1)
   _ = allocate(edit runtime, id, 0)
