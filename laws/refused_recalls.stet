@@ -29,6 +29,23 @@ pub fn tells_broken_fields(edit runtime: Runtime, move: Move, link: Link) {
       and not after.is_marked(link.slot) {
     before.has(link.slot) and not before.is_marked(link.slot) and after.target(link) == target
   }
+
+  // No move mends a field. Its object stays white until it's freed, which the prover needs to see
+  // for one move at a time, and the next object in its target's slot is a new one.
+  spec was_broken = has_broken(old runtime, link)
+  spec is_still_white = runtime.posted_phase() == :quiet and not after.is_marked(link.slot)
+  prove if was_broken { before.has(link.slot) and (old runtime).is_collecting() }
+  prove if was_broken and move == :collect { is_still_white }
+  prove if was_broken and move is :step(_) { is_still_white }
+  prove if was_broken and move is :spawn(_, _, _) { is_still_white }
+  prove if was_broken and move is :begin(_, :recall(_, _)) { is_still_white }
+  prove if was_broken and move is :begin(_, _) { is_still_white }
+  prove if was_broken { is_still_white }
+  prove if after.numbers[target] == before.numbers[target] {
+    before.has(target) or not after.has(target)
+  } else {
+    after.numbers[target] > before.allocation_count
+  }
 }
 
 spec fn has_broken(runtime: Runtime, link: Link) -> Bool {
@@ -83,6 +100,16 @@ fn make_keeping_known_gone(edit runtime: Runtime, move: Move, name: Object) {
     :begin(id, :recall(into, other)) => runtime.begin(id, :recall(into, other)) catch _ {}
     else => make(edit runtime, move)
   }
+
+  // The prover needs the moves one at a time.
+  spec is_kept = before.marks[slot] is not :vacant | :gone
+    or runtime.heap.marks[slot] is :vacant | :gone
+    or before.numbers[slot] < runtime.heap.numbers[slot]
+  prove move != :collect or is_kept
+  prove move is not :step(_) or is_kept
+  prove move is not :spawn(_, _, _) or is_kept
+  prove move is not :begin(_, :recall(_, _)) or is_kept
+  prove move is not :begin(_, _) or is_kept
 }
 
 fn try_recall(edit runtime: Runtime, id: TaskId, into: Int, name: Object) -> Refusal? {
