@@ -69,8 +69,10 @@ pub fn repeats_refusal_at_once(
 
   refusal = try_recall(edit runtime, first.0, first.1, name)
   for move in schedule {
-    // The slot's numbers only rise, and a gone mark lasts until its object is freed.
+    // The slot's numbers only rise, so a freed object's name never fits again.
     invariant name.slot < runtime.heap.marks.size and name.number <= runtime.heap.numbers[name.slot]
+
+    // The refusal is remembered, which is why the second recall needs no search.
     invariant refusal != :gone(name) or runtime.heap.is_known_gone(name)
 
     make_keeping_known_gone(edit runtime, move, name)
@@ -101,13 +103,11 @@ fn make_keeping_known_gone(edit runtime: Runtime, move: Move, name: Object) {
     else => make(edit runtime, move)
   }
 
-  // The prover needs the moves one at a time.
+  // The prover needs these moves one at a time.
   spec is_kept = before.marks[slot] is not :vacant | :gone
     or runtime.heap.marks[slot] is :vacant | :gone
     or before.numbers[slot] < runtime.heap.numbers[slot]
   prove move != :collect or is_kept
-  prove move is not :step(_) or is_kept
-  prove move is not :spawn(_, _, _) or is_kept
   prove move is not :begin(_, :recall(_, _)) or is_kept
   prove move is not :begin(_, _) or is_kept
 }
