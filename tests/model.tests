@@ -299,15 +299,15 @@ fn World.check_agreement(self) {
   }
 }
 
-test "every rule holds on a random schedule" (seed: u64) {
+test "the model agrees on a random schedule" (seed: u64) {
   follow_random_schedule(seed, patiences: [none])
 }
 
-test "every rule holds on a random schedule in which the patience keeps changing" (seed: u64) {
+test "the model agrees on a random schedule in which the patience keeps changing" (seed: u64) {
   follow_random_schedule(seed, patiences: [none, 0, 0, 1, 3, 20])
 }
 
-test "every rule holds on a random schedule in which tasks recall objects" (seed: u64) {
+test "the model agrees on a random schedule in which tasks recall objects" (seed: u64) {
   follow_random_schedule(seed, patiences: [none, 0, 0, 1, 3, 20], has_recalls: true)
 }
 
